@@ -1,0 +1,20 @@
+# Notes
+
+## Open questions about the spec
+- **Which way is the mapping monotone?** The spec doesn't say. If higher scores go with the negative
+  label, the slope is negative and the mapping falls. Such a set isn't refused.
+- **Which softened targets?** The spec gives no formula, so they're Platt's: (P + 1) / (P + 2) for P
+  positive examples, and 1 / (N + 2) for N negative ones.
+- **Which loss is returned?** The one that the fit lowers: the mean log-loss against the softened
+  targets, in nats. It isn't the loss against the hard labels.
+
+## Rules that must always hold
+1. Every example is counted once, in its own class, and a set that lacks either class is refused.
+2. The targets are exact fractions of the class counts. Both are strictly between 0 and 1, and the
+   positive one is the larger.
+3. No step that the fit takes makes the loss worse, and the loss that I'm told is that of the mapping
+   that I'm given.
+4. The mapping never swaps the order of two scores against its slope, however close they are.
+5. I always get finite parameters, even from perfectly separated data, and a probability is always a
+   number from 0 to 1.
+6. A fit that I'm given is the best one. If that wasn't reached, I'm told.
