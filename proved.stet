@@ -1,0 +1,24 @@
+// This file is only here for its proofs, and the package's users can't import it.
+import ./logistic { logistic_rises }
+import ./sigmoid { Sigmoid }
+
+// The mapping follows the sign of its slope, for any two scores.
+pub fn is_monotone(sigmoid: Sigmoid, low: F64, high: F64) -> Bool {
+  require low <= high
+
+  claim succeeds and result
+
+  at_low = sigmoid.probability(low)
+  at_high = sigmoid.probability(high)
+  spec a = sigmoid.line().at(low)
+  spec b = sigmoid.line().at(high)
+  if sigmoid.slope > 0.0 {
+    proof logistic_rises(a, b)
+    at_low <= at_high
+  } else if sigmoid.slope < 0.0 {
+    proof logistic_rises(b, a)
+    at_low >= at_high
+  } else {
+    at_low == at_high
+  }
+}

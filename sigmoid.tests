@@ -1,0 +1,24 @@
+test "a score is mapped through the line and then the logistic function" {
+  sigmoid = Sigmoid.new(2.0, -1.0)
+  expect sigmoid.probability(0.5) == 0.5
+  expect sigmoid.probability(1.0).is_near(0.7310585786300049, 1e-15)
+  expect sigmoid.probability(-1.0).is_near(0.04742587317756678, 1e-15)
+}
+
+test "an infinite score gets the limit" {
+  infinity = F64.infinity()
+  expect Sigmoid.new(2.0, 1.0).probability(infinity) == 1.0
+  expect Sigmoid.new(2.0, 1.0).probability(-infinity) == 0.0
+  expect Sigmoid.new(-2.0, 1.0).probability(infinity) == 0.0
+  expect Sigmoid.new(0.0, 0.0).probability(infinity) == 0.5
+}
+
+test "a NaN score is refused" {
+  expect Sigmoid.new(each(0.0, 1.0), 0.0).probability(F64.nan()) fails ScoreIsNan {}
+}
+
+test "a parameter that isn't finite is refused" {
+  bad = each(F64.nan(), F64.infinity(), -F64.infinity())
+  expect Sigmoid.new(bad, 0.0) fails ParameterNotFinite {}
+  expect Sigmoid.new(1.0, bad) fails ParameterNotFinite {}
+}
