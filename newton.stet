@@ -1,0 +1,129 @@
+// Minimizes the loss by Newton's method, with backtracking.
+import ./loss { Derivatives, Frame, derivatives, mean_loss }
+import ./sigmoid { Line }
+import ./targets { Example, Targets }
+
+// Added to each curvature, so that there's a step even where the loss has none, as when all the
+// scores are equal. It changes the route, and not where the minimum is.
+const ridge = 1e-12
+
+// A step has to gain at least this share of what the gradient promised (Armijo's condition).
+const sufficient_share = 1e-4
+
+// After this many halvings, an F64 of 1 has become 0.
+const max_halvings = 1075
+
+// When no step lowers the loss any more, the line has to be this close to the minimum. It's a tenth
+// of a standard error, which is far less than another sample of the same size would move it.
+const max_decrement = 0.1 * 0.1
+
+pub data Point { line: Line, loss: F64 }
+
+pub type Unfinished = out_of_steps | out_of_precision
+
+// A full Newton step, in a frame. Its decrement is what the gradient promises that the summed loss
+// will fall by, and also estimates the squared distance to the minimum, in standard errors.
+data Step { frame: Frame, change: Line, decrement: F64 }
+
+// Returns the starting point, followed by the point after each step.
+pub fn minimize(examples: [Example], targets: Targets, start: Line, max_steps: Size) -> List<Point>
+    fails Unfinished {
+  require not examples.is_empty(), start.is_finite()
+
+  claim if succeeds {
+    1 <= result.size <= max_steps + 1 and is_descent(examples, targets, result)
+  }
+
+  scores = score_range(examples)
+  var path: List<Point> = [Point { line: start, loss: mean_loss(examples, targets, start) }]
+  loop {
+    invariant 1 <= path.size <= max_steps + 1 and is_descent(examples, targets, path)
+    decreases max_steps + 1 - path.size
+
+    here = path[path.size - 1]
+    frame = scores.frame_for(here.line)
+    step = newton_step(derivatives(examples, targets, here.line, frame), frame)
+    next = backtrack(examples, targets, here, step) else {
+      if step.decrement <= max_decrement { return path }
+      fail :out_of_precision
+    }
+
+    if path.size > max_steps { fail :out_of_steps }
+    path.push(next)
+  }
+}
+
+// Each point has a finite line and that line's true loss, which is lower than the one before.
+pub spec fn is_descent(examples: [Example], targets: Targets, path: [Point]) -> Bool {
+  (every point in path { is_true_point(examples, targets, point) })
+    and every i in 1..path.size { path[i].loss < path[i - 1].loss }
+}
+
+spec fn is_true_point(examples: [Example], targets: Targets, point: Point) -> Bool {
+  point.line.is_finite() and identical(point.loss, mean_loss(examples, targets, point.line))
+}
+
+// Solves hessian * change = -gradient, by eliminating the intercept.
+fn newton_step(found: Derivatives, frame: Frame) -> Step {
+  Derivatives { gradient, hessian } = found
+  intercept_curvature = hessian.intercept + ridge
+  center = hessian.mixed / intercept_curvature
+
+  // Only rounding can make this difference negative, and the step would then go uphill.
+  slope_curvature = max(hessian.slope - center * hessian.mixed, 0.0) + ridge
+  centered = gradient.slope - center * gradient.intercept
+  slope = -centered / slope_curvature
+  intercept = -gradient.intercept / intercept_curvature - center * slope
+
+  // This is -gradient . change, as a sum of squares so that nothing can cancel.
+  decrement = centered.powi(2) / slope_curvature + gradient.intercept.powi(2) / intercept_curvature
+  Step { frame, change: Line { slope, intercept }, decrement }
+}
+
+// Halves the step until it lowers the loss by enough. Returns none once the promised gain is too
+// small for the loss to show.
+fn backtrack(examples: [Example], targets: Targets, from: Point, step: Step) -> Point? {
+  claim if result is some(next) {
+    is_true_point(examples, targets, next) and next.loss < from.loss
+  }
+
+  var fraction = 1.0
+  for _ in 0..max_halvings {
+    promised = fraction * step.decrement / F64(examples.size)
+    if promised <= from.loss * F64.epsilon() { break }
+
+    line = from.line + step.frame.to_raw(step.change * fraction)
+    if line.is_finite() {
+      loss = mean_loss(examples, targets, line)
+      if loss < from.loss and from.loss - loss >= sufficient_share * promised {
+        return Point { line, loss }
+      }
+    }
+
+    fraction /= 2.0
+  }
+
+  none
+}
+
+data ScoreRange { low: F64, high: F64 }
+
+fn score_range(examples: [Example]) -> ScoreRange {
+  var low = F64.infinity(), high = -F64.infinity()
+  for example in examples {
+    low = min(low, example.score)
+    high = max(high, example.score)
+  }
+
+  ScoreRange { low, high }
+}
+
+// The curvature comes from the scores near even odds, so that's where the origin goes. From an
+// origin that's far from them, the Hessian would look singular.
+fn ScoreRange.frame_for(self, line: Line) -> Frame {
+  if @low == @high { return Frame { origin: @low, unit: 1.0 } }
+
+  even_odds = if line.slope == 0.0 { @low } else { -line.intercept / line.slope }
+  (_, exponent) = min(@high - @low, F64.max_value()).frexp()
+  Frame { origin: min(max(even_odds, @low), @high), unit: F64(1).ldexp(exponent - 1) }
+}

@@ -1,0 +1,46 @@
+import ./loss { Hessian }
+import ./targets { count_classes }
+
+// The targets are 2/3 and 1/3, which a slope of ln 2 meets exactly.
+const pair: List<Example> = [
+  Example { score: -1.0, is_positive: false },
+  Example { score: 1.0, is_positive: true },
+]
+
+const raw = Frame { origin: 0.0, unit: 1.0 }
+
+test "a Newton step solves the Hessian's equation" {
+  gradient = Line { slope: -5.0, intercept: -1.0 }
+  hessian = Hessian { slope: 3.0, mixed: 1.0, intercept: 1.0 }
+  step = newton_step(Derivatives { gradient, hessian }, raw)
+  expect step.change.slope.is_near(2.0, 1e-10) and step.change.intercept.is_near(-1.0, 1e-10)
+  expect step.decrement.is_near(9.0, 1e-10)
+}
+
+test "a step that overshoots is cut back" {
+  targets = count_classes(pair).targets()
+  line = Line { slope: 6.0, intercept: 0.0 }
+  from = Point { line, loss: mean_loss(pair, targets, line) }
+  step = newton_step(derivatives(pair, targets, line, raw), raw)
+  expect mean_loss(pair, targets, line + step.change) > from.loss
+
+  expect backtrack(pair, targets, from, step) is some(next)
+    and next.line == line + step.change / 16.0
+    and next.loss < from.loss
+}
+
+test "the minimum is reached from far away, even where there's no curvature" {
+  start = Line { slope: each(0.0, 6.0, -40.0, 5000.0), intercept: each(0.0, -30.0, 900.0) }
+  path = minimize(pair, count_classes(pair).targets(), start, 100)
+  end = path[path.size - 1].line
+  expect end.slope.is_near(F64(2).ln(), 1e-7) and end.intercept.is_near(0.0, 1e-7)
+  for i in 1..path.size { expect path[i].loss < path[i - 1].loss }
+}
+
+test "the limit on steps is exact" {
+  targets = count_classes(pair).targets()
+  start = Line { slope: 0.0, intercept: 0.0 }
+  steps = minimize(pair, targets, start, 100).size - 1
+  expect minimize(pair, targets, start, steps).size == steps + 1
+  expect minimize(pair, targets, start, steps - 1) fails :out_of_steps
+}
