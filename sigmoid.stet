@@ -37,6 +37,12 @@ pub fn Sigmoid.new(slope: F64, intercept: F64) -> Sigmoid fails ParameterNotFini
   Sigmoid { slope, intercept }
 }
 
+internal fn Line.to_sigmoid(self) -> Sigmoid {
+  proved require @is_finite()
+
+  Sigmoid { slope: @slope, intercept: @intercept }
+}
+
 internal fn Sigmoid.line(self) -> Line { Line { slope: @slope, intercept: @intercept } }
 
 // Returns the probability that a case with this score is positive. A NaN is refused, since passing

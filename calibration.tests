@@ -1,0 +1,50 @@
+fn examples_of(negatives: [F64], positives: [F64]) -> List<Example> {
+  negatives.map(score => Example { score, is_positive: false })
+    + positives.map(score => Example { score, is_positive: true })
+}
+
+// With only two different scores, the best sigmoid meets both targets.
+test "perfectly separated classes get their targets, and not 0 and 1" {
+  negatives = each(1, 7, 2000)
+  positives = each(1, 3, 2000)
+  found = fit(examples_of(List.filled(negatives, -2.0), List.filled(positives, 5.0)))
+  expect found.counts == ClassCounts { positives, negatives }
+  expect found.mapping.probability(-2.0).is_near(1.0 / F64(negatives + 2), 1e-7)
+  expect found.mapping.probability(5.0).is_near(F64(positives + 1) / F64(positives + 2), 1e-7)
+}
+
+test "scores that point the wrong way get a negative slope" {
+  found = fit(examples_of([1.0], [-1.0]))
+  expect found.mapping.slope.is_near(-F64(2).ln(), 1e-7)
+  expect found.mapping.intercept.is_near(0.0, 1e-7)
+  expect found.loss.is_near(F64(3).ln() - F64(2).ln() * 2.0 / 3.0, 1e-14)
+}
+
+test "equal scores give a flat mapping at the mean target, in no steps" {
+  score = each(0.0, 0.1, -7.0, 5e-324, F64.max_value())
+  found = fit(examples_of([score, score, score], [score]))
+  expect found.steps == 0 and found.mapping.slope == 0.0
+  expect found.mapping.probability(123.0).is_near((3.0 / 5.0 + 2.0 / 3.0) / 4.0, 1e-15)
+}
+
+test "a set that lacks a class is refused" {
+  expect fit(examples_of([1.0, 2.0], [])) fails :no_positives
+  expect fit(examples_of([], [1.0, 2.0])) fails :no_negatives
+  expect fit([]) fails :no_positives
+}
+
+test "the first score that isn't finite is named" {
+  bad = each(F64.nan(), F64.infinity(), -F64.infinity())
+  expect fit(examples_of([1.0, 2.0], [bad, bad])) fails :score_not_finite(2)
+}
+
+test "a fit that runs out of steps isn't passed off as finished" {
+  expect fit(examples_of([-1.0, 0.5], [0.0, 2.0]), max_steps: 1) fails :out_of_steps
+}
+
+test "a failure says what's wrong" {
+  expect "{FitError.score_not_finite(2)}" == "the score at index 2 isn't finite"
+  expect "{FitError.no_positives}" == "there are no positive examples"
+  expect "{FitError.no_negatives}" == "there are no negative examples"
+  expect "{FitError.out_of_steps}".contains("max_steps")
+}
