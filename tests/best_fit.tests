@@ -1,0 +1,163 @@
+// Checks, through the public interface alone, that a fit is the best one.
+import calibration { Example, Fit, fit }
+import random
+
+fn examples_of(negatives: [F64], positives: [F64]) -> List<Example> {
+  negatives.map(score => Example { score, is_positive: false })
+    + positives.map(score => Example { score, is_positive: true })
+}
+
+fn overlapping() -> List<Example> {
+  examples_of([-2.1, -1.3, -0.8, -0.2, 0.4, 1.1], [-0.5, 0.3, 0.9, 1.7, 2.4])
+}
+
+fn rescored(examples: [Example], change: fn(F64) -> F64) -> List<Example> {
+  examples.map(example => Example { ..example, score: change(example.score) })
+}
+
+// A plain version of the targets and the loss, which shares no code with the package.
+fn plain_targets(examples: [Example]) -> List<F64> {
+  positives = F64(examples.count(e => e.is_positive))
+  negatives = F64(examples.size) - positives
+  examples.map(e => if e.is_positive {
+    (positives + 1.0) / (positives + 2.0)
+  } else {
+    1.0 / (negatives + 2.0)
+  })
+}
+
+fn plain_loss(examples: [Example], slope: F64, intercept: F64) -> F64 {
+  var total = 0.0
+  for i, target in plain_targets(examples) {
+    z = slope * examples[i].score + intercept
+    total += max(z, 0.0) - target * z + (1.0 + (-z.abs()).exp()).ln()
+  }
+
+  total / F64(examples.size)
+}
+
+// The loss is convex, so a point where both of its derivatives are 0 is the minimum.
+fn expect_best(examples: [Example], found: Fit) {
+  var by_slope = 0.0, by_intercept = 0.0, score_total = 0.0
+  for i, target in plain_targets(examples) {
+    score = examples[i].score
+    miss = found.mapping.probability(score) - target
+    by_slope += miss * score
+    by_intercept += miss
+    score_total += score.abs()
+  }
+
+  expect by_slope.abs() <= 1e-7 * score_total
+  expect by_intercept.abs() <= 1e-7 * F64(examples.size)
+  expect found.loss.is_near(
+    plain_loss(examples, found.mapping.slope, found.mapping.intercept),
+    1e-10,
+  )
+}
+
+fn expect_fit(examples: [Example], slope: F64, intercept: F64, loss: F64) {
+  found = fit(examples)
+  expect found.mapping.slope.is_near(slope, 1e-7)
+  expect found.mapping.intercept.is_near(intercept, 1e-7)
+  expect found.loss.is_near(loss, 1e-14)
+  expect 1 <= found.steps <= 8
+}
+
+test "it agrees with mpmath's root finder, working to 50 digits" {
+  expect_fit(overlapping(), 0.7666725655646582, -0.3383607642128277, 0.5967279056296529)
+  separated = examples_of([0.02, 0.05, 0.1, 0.11, 0.2, 0.31, 0.35], [0.8, 0.97])
+  expect_fit(separated, 4.134946229195629, -2.7352241537074504, 0.40966946690910033)
+  surrounded = examples_of([3.0], [-4.0, 1.5])
+  expect_fit(surrounded, -0.19940064066508797, 0.5337226291841091, 0.6304967551305577)
+}
+
+test "any set with both classes gets its best fit" (
+  negative: i32,
+  positive: i32,
+  others: List<(i32, Bool)>,
+) {
+  examples = examples_of([F64(negative) / 10.0], [F64(positive) / 10.0])
+    + others.map(((score, is_positive)) => Example { score: F64(score) / 10.0, is_positive })
+
+  expect_best(examples, fit(examples))
+}
+
+test "it recovers the sigmoid that drew the labels" {
+  var rng = random.new(7), examples = List<Example>()
+  for _ in 0..20_000 {
+    score = rng.float() * 8.0 - 4.0
+    examples.push(Example {
+      score,
+      is_positive: rng.float() < 1.0 / (1.0 + (2.0 - 1.5 * score).exp()),
+    })
+  }
+
+  found = fit(examples)
+  expect_best(examples, found)
+  expect found.mapping.slope.is_near(1.5, 0.08) and found.mapping.intercept.is_near(-2.0, 0.12)
+}
+
+test "the scores' unit doesn't matter" {
+  unit = each(1e-307, 1e-150, 1e-9, -1.0, 1e9, 1e150, 7e307)
+  plain = fit(overlapping())
+  scaled = fit(rescored(overlapping(), score => score * unit))
+  expect (scaled.mapping.slope * unit).is_near(plain.mapping.slope, 1e-7)
+  expect scaled.mapping.intercept.is_near(plain.mapping.intercept, 1e-7)
+}
+
+test "an offset matters only as far as it rounds the scores" {
+  offset = each(1e3, -1e6, 1e9, 1e12)
+  plain = fit(overlapping())
+  shifted = fit(rescored(overlapping(), score => score + offset))
+  for score in [-2.0, 0.0, 2.0] {
+    expected = plain.mapping.probability(score)
+    expect shifted.mapping.probability(score + offset)
+      .is_near(expected, (offset.abs() * F64.epsilon()).sqrt())
+  }
+}
+
+test "an outlier on either side doesn't stop the fit short" {
+  outlier = Example { score: each(1e3, -1e8, 1e30, -1e300), is_positive: each(true, false) }
+  examples = overlapping() + [outlier]
+  expect_best(examples, fit(examples))
+}
+
+test "scores that no F64 slope and intercept can tell apart are refused" {
+  // The first needs a slope past the largest F64. The second needs an intercept that's finer than
+  // F64s of its size are.
+  (low, high) = each((0.0, 5e-324), (1.0 - F64.epsilon(), 1.0 - F64.epsilon() / 2.0))
+  expect fit(examples_of(List.filled(50, low), List.filled(50, high))) fails :out_of_precision
+}
+
+test "any floats at all give a finite fit or a true refusal" (rows: List<(F64, Bool)>) {
+  examples = rows
+    .filter(row => row.0.is_finite())
+    .map(((score, is_positive)) => Example { score, is_positive })
+  found = fit(examples) catch e {
+    scores = examples.map(example => example.score).sorted_by(score => score)
+    match e {
+      :no_positives => expect examples.all(example => not example.is_positive)
+      :no_negatives => expect examples.all(example => example.is_positive)
+      :out_of_precision => {
+        spread = scores[scores.size - 1] - scores[0]
+        expect spread < 1e-300 or spread < scores[0].abs() * 1e-12
+      }
+      :score_not_finite(_) | :out_of_steps => fail e
+    }
+
+    return
+  }
+
+  expect 0.0 < found.loss <= F64(2).ln() + 1e-15
+}
+
+// Closely spaced classes need the steepest slope, and so the most steps.
+test "a large separated set gets its best fit, however rare one class is" {
+  size = 50_000
+  positives = each(1, size / 2, size - 1)
+  examples =
+    List.filled_by(size, i => Example { score: F64(i), is_positive: i >= size - positives })
+  found = fit(examples)
+  expect_best(examples, found)
+  expect found.mapping.slope > 0.0 and found.steps <= 25
+}
