@@ -18,3 +18,14 @@
 5. I always get finite parameters, even from perfectly separated data, and a probability is always a
    number from 0 to 1.
 6. A fit that I'm given is the best one. If that wasn't reached, I'm told.
+
+## Other rules
+- The fit starts from the flat mapping that predicts the mean target. So if all scores are equal, that
+  mapping is returned, after 0 steps.
+- The fit stops when no step lowers the loss by an amount that an F64 can show. It counts as the best
+  one if Newton's estimate then puts the minimum within a tenth of a standard error, and otherwise it
+  fails with `out_of_precision`.
+- An empty set is refused with `no_positives`.
+- `probability` accepts an infinite score, and gives the mapping's limit. A finite score that's far
+  enough out also rounds to exactly 0 or 1.
+- `Sigmoid.new` refuses a slope or an intercept that isn't finite.
