@@ -37,6 +37,7 @@ pub fn minimize(examples: [Example], targets: Targets, start: Line, max_steps: S
   scores = score_range(examples)
   var path: List<Point> = [Point { line: start, loss: mean_loss(examples, targets, start) }]
   loop {
+    // The steps so far are within the limit, and each has lowered the loss.
     invariant 1 <= path.size <= max_steps + 1 and is_descent(examples, targets, path)
     decreases max_steps + 1 - path.size
 
