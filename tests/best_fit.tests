@@ -1,11 +1,7 @@
 // Checks, through the public interface alone, that a fit is the best one.
 import calibration { Example, Fit, fit }
 import random
-
-fn examples_of(negatives: [F64], positives: [F64]) -> List<Example> {
-  negatives.map(score => Example { score, is_positive: false })
-    + positives.map(score => Example { score, is_positive: true })
-}
+import ./plain { distance_from_best, examples_of }
 
 fn overlapping() -> List<Example> {
   examples_of([-2.1, -1.3, -0.8, -0.2, 0.4, 1.1], [-0.5, 0.3, 0.9, 1.7, 2.4])
@@ -129,26 +125,44 @@ test "scores that no F64 slope and intercept can tell apart are refused" {
   expect fit(examples_of(List.filled(50, low), List.filled(50, high))) fails :out_of_precision
 }
 
-test "any floats at all give a finite fit or a true refusal" (rows: List<(F64, Bool)>) {
-  examples = rows
-    .filter(row => row.0.is_finite())
-    .map(((score, is_positive)) => Example { score, is_positive })
+// Whether the scores are so close together that an F64 slope and intercept may not hold their fit.
+fn is_cramped(examples: [Example]) -> Bool {
+  scores = examples.map(example => example.score).sorted_by(score => score)
+  spread = scores[scores.size - 1] - scores[0]
+  spread < 1e-300 or spread < scores[0].abs() * 1e-12
+}
+
+fn expect_best_or_true_refusal(examples: [Example]) {
   found = fit(examples) catch e {
-    scores = examples.map(example => example.score).sorted_by(score => score)
     match e {
       :no_positives => expect examples.all(example => not example.is_positive)
       :no_negatives => expect examples.all(example => example.is_positive)
-      :out_of_precision => {
-        spread = scores[scores.size - 1] - scores[0]
-        expect spread < 1e-300 or spread < scores[0].abs() * 1e-12
-      }
+      :out_of_precision => expect is_cramped(examples)
       :score_not_finite(_) | :out_of_steps => fail e
     }
 
     return
   }
 
+  (slope, intercept) = (found.mapping.slope, found.mapping.intercept)
   expect 0.0 < found.loss <= F64(2).ln() + 1e-15
+  expect found.loss.is_near(plain_loss(examples, slope, intercept), 1e-13)
+
+  // The limit of a tenth is on Newton's estimate, which can itself be off by a few percent.
+  distance = distance_from_best(examples, found.mapping)
+  expect distance <= 0.11
+
+  // Given room, a fit only stops where the rounding of the summed loss hides the next gain.
+  rounding = F64(examples.size) * F64.epsilon() * (1.0 + intercept.abs())
+  if not is_cramped(examples) { expect distance <= 4.0 * rounding.sqrt() }
+}
+
+test "any floats at all give the best fit or a true refusal" (rows: List<(F64, Bool)>) {
+  expect_best_or_true_refusal(
+    rows
+      .filter(row => row.0.is_finite())
+      .map(((score, is_positive)) => Example { score, is_positive })
+  )
 }
 
 // Closely spaced classes need the steepest slope, and so the most steps.
