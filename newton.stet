@@ -3,10 +3,6 @@ import ./loss { Derivatives, Frame, derivatives, mean_loss }
 import ./sigmoid { Line }
 import ./targets { Example, Targets }
 
-// Added to each curvature, so that there's a step even where the loss has none, as when all the
-// scores are equal. It changes the route, and not where the minimum is.
-const ridge = 1e-12
-
 // A step has to gain at least this share of what the gradient promised (Armijo's condition).
 const sufficient_share = 1e-4
 
@@ -67,11 +63,11 @@ spec fn is_true_point(examples: [Example], targets: Targets, point: Point) -> Bo
 // Solves hessian * change = -gradient, by eliminating the intercept.
 fn newton_step(found: Derivatives, frame: Frame) -> Step {
   Derivatives { gradient, hessian } = found
-  intercept_curvature = hessian.intercept + ridge
+  intercept_curvature = with_ridge(hessian.intercept)
   center = hessian.mixed / intercept_curvature
 
   // Only rounding can make this difference negative, and the step would then go uphill.
-  slope_curvature = max(hessian.slope - center * hessian.mixed, 0.0) + ridge
+  slope_curvature = with_ridge(max(hessian.slope - center * hessian.mixed, 0.0))
   centered = gradient.slope - center * gradient.intercept
   slope = -centered / slope_curvature
   intercept = -gradient.intercept / intercept_curvature - center * slope
@@ -80,6 +76,11 @@ fn newton_step(found: Derivatives, frame: Frame) -> Step {
   decrement = centered.powi(2) / slope_curvature + gradient.intercept.powi(2) / intercept_curvature
   Step { frame, change: Line { slope, intercept }, decrement }
 }
+
+// Adds a little to a curvature, so that there's a step even where the loss has none, as when all
+// the scores are equal. It has to stay far below a real curvature, or the steps would crawl. That
+// can be as low as 1 / n^3 for n examples, when one far outlier sets the frame's unit.
+fn with_ridge(curvature: F64) -> F64 { curvature + (curvature * 1e-6).clamp(1e-40, 1e-12) }
 
 // Halves the step until it lowers the loss by enough. Returns none once the promised gain is too
 // small for the loss to show.

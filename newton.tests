@@ -44,3 +44,9 @@ test "the limit on steps is exact" {
   expect minimize(pair, targets, start, steps).size == steps + 1
   expect minimize(pair, targets, start, steps - 1) fails :out_of_steps
 }
+
+test "a tiny curvature still gets a full Newton step" {
+  gradient = Line { slope: -2e-27, intercept: 0.0 }
+  hessian = Hessian { slope: 1e-27, mixed: 0.0, intercept: 1.0 }
+  expect newton_step(Derivatives { gradient, hessian }, raw).change.slope.is_near(2.0, 1e-5)
+}

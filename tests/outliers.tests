@@ -1,0 +1,19 @@
+// Checks sets in which one score is far from all the others, as a sentinel or a glitch would be.
+import calibration { Example, fit }
+import ./plain { distance_from_best, examples_of }
+
+// In a set this large, the bulk outweighs the outlier and keeps its steep slope. All of the
+// curvature then comes from a ten-billionth of the range, at one end of it or the other.
+test "a large set with a far outlier gets its best fit in a few steps" {
+  set_time_limit(120s)
+  side = each(1.0, -1.0)
+  bulk = examples_of(
+    List.filled(150_000, -side) + List.filled(50_000, side),
+    List.filled(50_000, -side) + List.filled(150_000, side),
+  )
+
+  examples = bulk + [Example { score: side * 1e10, is_positive: true }]
+  found = fit(examples)
+  expect distance_from_best(examples, found.mapping) <= 1e-4
+  expect found.steps <= 20
+}
