@@ -48,10 +48,30 @@ pub data Derivatives { gradient: Line, hessian: Hessian }
 
 // Differentiates the summed loss at `line`, with respect to a change that's measured in `frame`.
 pub fn derivatives(examples: [Example], targets: Targets, line: Line, frame: Frame) -> Derivatives {
+  derivatives_at(examples, targets, frame, score => line.at(score))
+}
+
+// The same, for the line that the parameters stand for exactly. `Line.at` rounds its product, which
+// loses the digits that matter if a large intercept then cancels most of it.
+pub fn exact_derivatives(
+  examples: [Example],
+  targets: Targets,
+  line: Line,
+  frame: Frame,
+) -> Derivatives {
+  derivatives_at(examples, targets, frame, score => line.slope.mul_add(score, line.intercept))
+}
+
+fn derivatives_at(
+  examples: [Example],
+  targets: Targets,
+  frame: Frame,
+  log_odds: fn(F64) -> F64,
+) -> Derivatives {
   [slope_change, intercept_change] = Dual.variables(Dual.variables([0.0, 0.0]))
   total = math.sum_of(examples, example => {
     change = slope_change * frame.position(example.score) + intercept_change
-    log_loss(change + line.at(example.score), target_for(example, targets))
+    log_loss(change + log_odds(example.score), target_for(example, targets))
   })
 
   [by_slope, by_intercept] = total.d

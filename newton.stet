@@ -1,5 +1,5 @@
 // Minimizes the loss by Newton's method, with backtracking.
-import ./loss { Derivatives, Frame, derivatives, mean_loss }
+import ./loss { Derivatives, Frame, derivatives, exact_derivatives, mean_loss }
 import ./sigmoid { Line }
 import ./targets { Example, Targets }
 
@@ -12,6 +12,10 @@ const max_halvings = 1075
 // When no step lowers the loss any more, the line has to be this close to the minimum. It's a tenth
 // of a standard error, which is far less than another sample of the same size would move it.
 const max_decrement = 0.1 * 0.1
+
+// Up to this intercept, rounding the log-odds can't shift a fit by more than about a thousandth of
+// a standard error, even on the longest list.
+const small_intercept = 1e6
 
 pub data Point { line: Line, loss: F64 }
 
@@ -41,7 +45,7 @@ pub fn minimize(examples: [Example], targets: Targets, start: Line, max_steps: S
     frame = scores.frame_for(here.line)
     step = newton_step(derivatives(examples, targets, here.line, frame), frame)
     next = backtrack(examples, targets, here, step) else {
-      if step.decrement <= max_decrement { return path }
+      if is_close_enough(examples, targets, here.line, step) { return path }
       fail :out_of_precision
     }
 
@@ -58,6 +62,15 @@ pub spec fn is_descent(examples: [Example], targets: Targets, path: [Point]) -> 
 
 spec fn is_true_point(examples: [Example], targets: Targets, point: Point) -> Bool {
   point.line.is_finite() and identical(point.loss, mean_loss(examples, targets, point.line))
+}
+
+// Judges a line from which no step lowers the loss. Rounded log-odds can have a false minimum, so
+// where that rounding matters, the exact ones have to agree.
+fn is_close_enough(examples: [Example], targets: Targets, line: Line, step: Step) -> Bool {
+  if not (step.decrement <= max_decrement) { return false }
+  if line.intercept.abs() <= small_intercept { return true }
+  exact = newton_step(exact_derivatives(examples, targets, line, step.frame), step.frame)
+  exact.decrement <= max_decrement
 }
 
 // Solves hessian * change = -gradient, by eliminating the intercept.

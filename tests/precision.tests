@@ -1,0 +1,63 @@
+// Checks both sides of `out_of_precision`: a fit that's given is within a tenth of a standard error
+// of the best one, and a set that leaves room for such a fit isn't refused.
+import calibration { Example, fit }
+import random
+import ./plain { distance_from_best, examples_of }
+
+// Overlapping scores with a spread near 1, around an offset of either sign.
+fn offset_set(edit rng: random.Rng, offset: F64) -> List<Example> {
+  center = if rng.chance(0.5) { offset } else { -offset }
+  List.filled_by(rng.between(4, 40), i => {
+    is_positive = i == 0 or (i > 1 and rng.chance(0.4))
+    Example { score: center + rng.normal() + if is_positive { 1.0 } else { 0.0 }, is_positive }
+  })
+}
+
+test "sets with offsets of up to 1e13 all get their best fit" {
+  power = each(6..13)
+  var rng = random.new(power)
+  for _ in 0..25 {
+    examples = offset_set(edit rng, F64(10).pow(F64(power) + rng.float()))
+    expect distance_from_best(examples, fit(examples).mapping) <= 0.1
+  }
+}
+
+test "sets with offsets of 1e14 to 1e16 get their best fit, or are refused" {
+  var rng = random.new(14), refused = 0
+  for _ in 0..300 {
+    examples = offset_set(edit rng, F64(10).pow(14.0 + 2.0 * rng.float()))
+    found = fit(examples) catch :out_of_precision {
+      refused += 1
+      continue
+    }
+
+    // The limit of a tenth is on Newton's estimate, which can itself be off by a few percent.
+    expect distance_from_best(examples, found.mapping) <= 0.11
+  }
+
+  // These sets lie on both sides of the limit.
+  expect 50 <= refused <= 150
+}
+
+// Returns a pair whose best slope is this many standard errors past the largest F64. The best
+// log-odds are ln 2, and a standard error of them is 3/2.
+fn pair_out_of_reach(distance: F64) -> List<Example> {
+  score = (F64(2).ln() - 1.5 * distance) / F64.max_value()
+  examples_of([-score], [score])
+}
+
+test "a minimum that's out of reach by just under a tenth of a standard error counts as reached" {
+  examples = pair_out_of_reach(0.098)
+  expect distance_from_best(examples, fit(examples).mapping).is_near(0.098, 1e-6)
+}
+
+test "a minimum that's out of reach by just over a tenth of a standard error is refused" {
+  expect fit(pair_out_of_reach(0.102)) fails :out_of_precision
+}
+
+// The search ends on a line that only looks best once its log-odds are rounded. It's really 0.37
+// standard errors away.
+test "a false minimum that comes from rounding is refused" {
+  examples = examples_of([1e16, 1e16], [1e16 + 2.0, 1e16 + 2.0])
+  expect fit(examples) fails :out_of_precision
+}
