@@ -9,7 +9,7 @@ pub module
 must only panic explicitly
 
 import ./loss { mean_loss }
-import ./newton { minimize }
+import ./newton { is_near_minimum, minimize }
 import ./sigmoid { Line }
 import ./targets { count_classes }
 
@@ -83,6 +83,10 @@ pub fn fit(examples: [Example], max_steps: Size = 100) -> Fit fails FitError {
   claim if succeeds {
     identical(result.loss, result.losses[result.steps])
       and identical(result.loss, mean_loss(examples, result.targets, result.mapping.line()))
+  }
+
+  claim if succeeds {
+    is_near_minimum(examples, result.targets, result.mapping.line())
   }
 
   if examples.find_where(e => not e.score.is_finite()) is some(index) {

@@ -34,6 +34,12 @@ pub fn minimize(examples: [Example], targets: Targets, start: Line, max_steps: S
     1 <= result.size <= max_steps + 1 and is_descent(examples, targets, result)
   }
 
+  claim if succeeds {
+    is_near_minimum(examples, targets, result[result.size - 1].line)
+  }
+
+  claim if fails :out_of_precision { is_close_enough returned false }
+
   scores = score_range(examples)
   var path: List<Point> = [Point { line: start, loss: mean_loss(examples, targets, start) }]
   loop {
@@ -64,9 +70,24 @@ spec fn is_true_point(examples: [Example], targets: Targets, point: Point) -> Bo
   point.line.is_finite() and identical(point.loss, mean_loss(examples, targets, point.line))
 }
 
+// Newton's estimate puts the minimum within a tenth of a standard error. The numbers are written
+// out, so that a change to the code's constants doesn't change the rule with them.
+pub spec fn is_near_minimum(examples: [Example], targets: Targets, line: Line) -> Bool {
+  frame = score_range(examples).frame_for(line)
+  rounded = newton_step(derivatives(examples, targets, line, frame), frame)
+  exact = newton_step(exact_derivatives(examples, targets, line, frame), frame)
+  rounded.decrement <= 0.1 * 0.1 and (line.intercept.abs() <= 1e6 or exact.decrement <= 0.1 * 0.1)
+}
+
 // Judges a line from which no step lowers the loss. Rounded log-odds can have a false minimum, so
 // where that rounding matters, the exact ones have to agree.
 fn is_close_enough(examples: [Example], targets: Targets, line: Line, step: Step) -> Bool {
+  spec frame = score_range(examples).frame_for(line)
+
+  proved require identical(step, newton_step(derivatives(examples, targets, line, frame), frame))
+
+  claim result == is_near_minimum(examples, targets, line)
+
   if not (step.decrement <= max_decrement) { return false }
   if line.intercept.abs() <= small_intercept { return true }
   exact = newton_step(exact_derivatives(examples, targets, line, step.frame), step.frame)
