@@ -64,6 +64,12 @@ pub fn fit(examples: [Example], max_steps: Size = 100) -> Fit fails FitError {
 
   claim terminates
   claim (fails :score_not_finite(_)) == not all_finite
+  claim if fails :score_not_finite(index) {
+    index < examples.size
+      and not examples[index].score.is_finite()
+      and examples[..index].all(e => e.score.is_finite())
+  }
+
   claim (fails :no_positives) == (all_finite and positives == 0)
   claim (fails :no_negatives) == (all_finite and positives > 0 and negatives == 0)
 

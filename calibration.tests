@@ -48,3 +48,17 @@ test "a failure says what's wrong" {
   expect "{FitError.no_negatives}" == "there are no negative examples"
   expect "{FitError.out_of_steps}".contains("max_steps")
 }
+
+test "max_steps allows exactly that many steps, and doesn't change the fit" {
+  examples = examples_of([-1.0, 0.5], [0.0, 2.0])
+  found = fit(examples)
+  expect fit(examples, max_steps: found.steps).losses == found.losses
+  expect fit(examples, max_steps: found.steps - 1) fails :out_of_steps
+  expect fit(examples_of([1.0], [1.0]), max_steps: 0).steps == 0
+}
+
+// The best slope is just past the largest F64, so the fit creeps up to that by ever shorter steps.
+test "the default limit has room for the slowest kind of fit" {
+  score = 1.16 / F64.max_value()
+  expect fit(examples_of([-score, -score, -score], [score, score])).steps > 25
+}

@@ -1,4 +1,5 @@
 // This file is only here for its proofs, and the package's users can't import it.
+import ./calibration { Example, fit }
 import ./logistic { logistic_rises }
 import ./sigmoid { Sigmoid }
 
@@ -21,4 +22,11 @@ pub fn is_monotone(sigmoid: Sigmoid, low: F64, high: F64) -> Bool {
   } else {
     at_low == at_high
   }
+}
+
+// The default limit is the 100 steps that README.md promises. No known set needs that many, so a
+// test can't show it.
+pub proof fn default_is_100_steps(examples: [Example]) {
+  claim if fit(examples, max_steps: 100) returns expected { identical(fit(examples), expected) }
+  claim if fit(examples) returns found { found.steps <= 100 }
 }
