@@ -50,3 +50,35 @@ test "a tiny curvature still gets a full Newton step" {
   hessian = Hessian { slope: 1e-27, mixed: 0.0, intercept: 1.0 }
   expect newton_step(Derivatives { gradient, hessian }, raw).change.slope.is_near(2.0, 1e-5)
 }
+
+// The step is real, but its promise is made up, so that its gain is just the share that's wanted.
+test "a step is taken only if it gains a ten-thousandth of what it promised" {
+  targets = count_classes(pair).targets()
+  line = Line { slope: 0.0, intercept: 0.0 }
+  from = Point { line, loss: mean_loss(pair, targets, line) }
+  change = Line { slope: 1.2, intercept: 0.0 }
+  gain = (from.loss - mean_loss(pair, targets, change)) * F64(pair.size)
+
+  (share, fraction) = each((1.01e-4, 1.0), (0.99e-4, 0.5))
+  step = Step { frame: raw, change, decrement: gain / share }
+  expect backtrack(pair, targets, from, step) is some(next) and next.line == change * fraction
+}
+
+// From this slope, a full step lands on the far side of the minimum, and only just lower.
+test "a Newton step that overshoots to almost the same loss is cut back" {
+  targets = count_classes(pair).targets()
+  line = Line { slope: 2.33062, intercept: 0.0 }
+  from = Point { line, loss: mean_loss(pair, targets, line) }
+  step = newton_step(derivatives(pair, targets, line, raw), raw)
+  expect mean_loss(pair, targets, line + step.change) < from.loss
+  expect backtrack(pair, targets, from, step) is some(next)
+    and next.line == line + step.change / 2.0
+}
+
+test "the frame's origin is the score of even odds, or the end of the range that's nearest to it" {
+  scores = score_range([3.0, 12.0, 2.0, 5.0].map(score => Example { score, is_positive: true }))
+  slope = each(2.0, -2.0)
+  (even_odds, origin) = each((7.0, 7.0), (-50.0, 2.0), (50.0, 12.0))
+  line = Line { slope, intercept: -slope * even_odds }
+  expect scores.frame_for(line) == Frame { origin, unit: 8.0 }
+}
