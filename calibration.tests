@@ -47,6 +47,9 @@ test "a failure says what's wrong" {
   expect "{FitError.no_positives}" == "there are no positive examples"
   expect "{FitError.no_negatives}" == "there are no negative examples"
   expect "{FitError.out_of_steps}".contains("max_steps")
+  expect "{FitError.out_of_precision}".contains("too close together")
+  expect "{ParameterNotFinite {}}" == "the slope and the intercept must be finite"
+  expect "{ScoreIsNan {}}" == "the score is NaN, so it has no probability"
 }
 
 test "max_steps allows exactly that many steps, and doesn't change the fit" {
@@ -61,4 +64,13 @@ test "max_steps allows exactly that many steps, and doesn't change the fit" {
 test "the default limit has room for the slowest kind of fit" {
   score = 1.16 / F64.max_value()
   expect fit(examples_of([-score, -score, -score], [score, score])).steps > 25
+}
+
+test "the starting point is finite, whatever the counts" (counts: ClassCounts) {
+  expect best_flat_line(counts).is_finite()
+}
+
+test "the starting point is finite at the largest and most lopsided counts" {
+  counts = ClassCounts { positives: each(1, 1 << 48), negatives: each(1, 1 << 48) }
+  expect best_flat_line(counts).is_finite()
 }

@@ -50,3 +50,17 @@ test "a line in a frame converts to the same line over raw scores" {
   frame = Frame { origin: 10.0, unit: 4.0 }
   expect frame.to_raw(Line { slope: 2.0, intercept: 1.0 }) == Line { slope: 0.5, intercept: -4.0 }
 }
+
+// A plain sum would be off by thousands of epsilons here, and would hide the last steps of a fit.
+test "the mean loss doesn't drift as the set grows" {
+  targets = count_classes(sample).targets()
+  line = Line { slope: 0.7, intercept: -0.3 }
+  many = List.filled_by(30_000, i => sample[i % 3])
+  expect mean_loss(many, targets, line).is_near(mean_loss(sample, targets, line), F64.epsilon())
+}
+
+// In a large separated set, nearly all of the loss comes from terms like these.
+test "a tiny loss keeps its digits" {
+  (log_odds, target) = each((-40.0, 0.0), (40.0, 1.0))
+  expect (log_loss(log_odds, target) / F64(-40).exp()).is_near(1.0, 1e-15)
+}

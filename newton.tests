@@ -82,3 +82,25 @@ test "the frame's origin is the score of even odds, or the end of the range that
   line = Line { slope, intercept: -slope * even_odds }
   expect scores.frame_for(line) == Frame { origin, unit: 8.0 }
 }
+
+test "the range of scores needn't include 0" {
+  (low, high) = each((2.0, 3.0), (-3.0, -2.0))
+  examples = [high, low].map(score => Example { score, is_positive: true })
+  expect score_range(examples) == ScoreRange { low, high }
+}
+
+test "a Hessian that rounding has made indefinite still gives a step downhill" {
+  gradient = Line { slope: 1.0, intercept: 0.0 }
+  hessian = Hessian { slope: 1.0 - 1e-9, mixed: 1.0, intercept: 1.0 }
+  step = newton_step(Derivatives { gradient, hessian }, raw)
+  expect step.change.slope < 0.0 and step.decrement > 0.0
+}
+
+test "a step is cut back however far it overshoots" {
+  targets = count_classes(pair).targets()
+  line = Line { slope: 0.0, intercept: 0.0 }
+  from = Point { line, loss: mean_loss(pair, targets, line) }
+  huge = F64(1).ldexp(1023)
+  step = Step { frame: raw, change: Line { slope: huge, intercept: 0.0 }, decrement: huge / 3.0 }
+  expect backtrack(pair, targets, from, step) is some(next) and next.line.slope == 1.0
+}
