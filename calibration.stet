@@ -95,8 +95,10 @@ pub fn fit(examples: [Example], max_steps: Size = 100) -> Fit fails FitError {
     is_near_minimum(examples, result.targets, result.mapping.line())
   }
 
-  // The search gets all of the steps that the caller allows.
+  // The search gets all of the steps that the caller allows, and its reason for stopping is kept.
   claim before minimize(max_steps: limit) { limit == max_steps }
+  claim if fails :out_of_precision { minimize failed :out_of_precision }
+  claim if fails :out_of_steps { minimize failed :out_of_steps }
 
   if examples.find_where(e => not e.score.is_finite()) is some(index) {
     fail :score_not_finite(index)
