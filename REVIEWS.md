@@ -1,0 +1,37 @@
+# Reviews
+
+## 2027-01-07: independent review
+I ran the package through a caller of my own, and compared its fits with an 80-digit solver. I tried
+1,300 random sets (ties, separated and lopsided classes, scores over 30 orders of magnitude, and
+units of 1e-290 and 1e290), 2,500 sets with offsets of 1e8 to 1e13, sets of up to 10 million with an
+outlier built from a known answer, and README.md's example from another project. Nothing panicked,
+ran out of steps or was slow, and the random sets were all fitted correctly.
+
+### Bugs
+1. **A fit that isn't the best is returned without warning.**
+   - Input: at score -1, 1,500,000 negatives and 500,000 positives. At score 1, 500,000 negatives
+     and 1,500,000 positives. One more positive at 1.9994e12.
+   - Right answer: a slope of 3.005e-4, or a failure. NOTES.md's rule 6 promises the best fit, to a
+     tenth of a standard error.
+   - It returned a slope of 1.1e-11, which is 0.3 standard errors away. It takes millions of
+     examples, and an outlier whose pull on the slope almost cancels theirs.
+2. **A set that's well within an F64's precision is refused.**
+   - Input: 10,000 examples at each of the scores 1e11, 1e11 + 1 and 1e11 + 2, of which 8,500, 5,500
+     and 5,000 are positive.
+   - Right answer: a slope of -0.795458 and an intercept of 79545826781.28. F64s hold those to 0.0001
+     standard errors, and README.md says that such refusals start at offsets of 1e13 times the spread.
+   - It failed with `out_of_precision`. So did 2 to 3% of such sets at 1e12, which is the size of a
+     timestamp in milliseconds.
+
+### For the owner to decide
+- **One far score flattens the whole mapping, even if its label agrees with the rest.** 1,000
+  examples at -1 and 1, with 90% of the labels as expected, map a score of 1 to 0.90. Add one positive
+  at 999999, such as a sentinel, and it maps to 0.50. That's the true minimum for the softened
+  targets that the spec asks for, so there's no warning. Should `fit` refuse or clip such scores?
+- **Scores that point the wrong way get a falling mapping,** so swapped labels go unnoticed unless
+  the caller looks at the slope. Should such a set be refused?
+- **At huge offsets, `fit` gives up although some slope and intercept would do.** Most sets of
+  100,000 with an offset of 1e13 times their spread were refused. The caller is told, and can
+  subtract the offset. Is that enough?
+- **At huge offsets, each probability is rounded too.** It was off its own formula by 0.0001 at an
+  offset of 1e13, and by 0.015 at 1e15, with no warning.
