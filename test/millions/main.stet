@@ -1,0 +1,20 @@
+// Fits a set that's too large for a test, which isn't optimized.
+import calibration { Example }
+
+fn group(score: F64, negatives: Size, positives: Size) -> List<Example> {
+  List.filled(negatives, Example { score, is_positive: false })
+    + List.filled(positives, Example { score, is_positive: true })
+}
+
+// The outlier cancels all but 0.03% of the bulk's pull on the slope. Until its log-odds are large,
+// its curvature hides the rest, and a nearly flat mapping looks like the best one.
+fn main() -> u8 {
+  bulk = group(-1.0, 1_500_000, 500_000) + group(1.0, 500_000, 1_500_000)
+  slope = calibration.fit(bulk + group(1.9994e12, 0, 1)).mapping.slope
+
+  // This is mpmath's answer, working to 80 digits. A standard error of it is 0.001.
+  best = 0.0003004995512619354
+  if slope.is_near(best, 1e-6) { return 0 }
+  Log.line("the slope is {slope}, but the best one is {best}")
+  1
+}
