@@ -1,5 +1,5 @@
 import ./loss { Hessian }
-import ./targets { count_classes }
+import ./targets { Fraction, count_classes }
 
 // The targets are 2/3 and 1/3, which a slope of ln 2 meets exactly.
 const pair: List<Example> = [
@@ -103,4 +103,46 @@ test "a step is cut back however far it overshoots" {
   huge = F64(1).ldexp(1023)
   step = Step { frame: raw, change: Line { slope: huge, intercept: 0.0 }, decrement: huge / 3.0 }
   expect backtrack(pair, targets, from, step) is some(next) and next.line.slope == 1.0
+}
+
+type Few = Int where 1 <= it <= 40
+type Bits = Int where 24 <= it <= 48
+type Percent = Int where 1 <= it <= 99
+
+fn group(score: F64, negatives: Size, positives: Size) -> List<Example> {
+  List.filled(negatives, Example { score, is_positive: false })
+    + List.filled(positives, Example { score, is_positive: true })
+}
+
+// Each set is built from its answer: an outlier is put just far enough out to cancel a given share
+// of the gap between two groups. Targets this close to 0 and 1 let a small set act like a huge one.
+test "the search ends at the minimum, however much of the slope an outlier cancels" (
+  low: (Few, Few),
+  high: (Few, Few),
+  bits: Bits,
+  canceled: Percent,
+  is_positive: Bool,
+  is_mirrored: Bool,
+) {
+  targets = Targets {
+    positive: Fraction { numerator: (1 << bits) - 1, denominator: 1 << bits },
+    negative: Fraction { numerator: 1, denominator: 1 << bits },
+  }
+
+  side = if is_mirrored { -1.0 } else { 1.0 }
+  lows = group(-side, low.0 + low.1, low.0)
+  highs = group(side, high.0, high.0 + high.1)
+  (low_size, high_size) = (F64(lows.size), F64(highs.size))
+  (low_rate, high_rate) = (F64(low.0) / low_size, 1.0 - F64(high.0) / high_size)
+
+  // The outlier moves this many expected positives from the high group to the low one.
+  pull = F64(canceled) / 100.0 * (high_rate - low_rate) / (1.0 / low_size + 1.0 / high_size)
+  reach = 2.0 * pull / targets.negative.value()
+  outlier = Example { score: side * if is_positive { reach } else { -reach }, is_positive }
+
+  path = minimize(lows + highs + [outlier], targets, Line { slope: 0.0, intercept: 0.0 }, 100)
+  end = path[path.size - 1].line
+  for (score, best) in [(-side, low_rate + pull / low_size), (side, high_rate - pull / high_size)] {
+    expect end.at(score).is_near((best / (1.0 - best)).ln(), 1e-3)
+  }
 }
