@@ -11,7 +11,8 @@ const max_halvings = 1075
 
 // When no step lowers the loss any more, the line has to be this close to the minimum. It's a tenth
 // of a standard error, which is far less than another sample of the same size would move it.
-const max_decrement = 0.1 * 0.1
+const tolerance = 0.1
+const max_decrement = tolerance * tolerance
 
 // Up to this intercept, rounding the log-odds can't shift a fit by more than about a thousandth of
 // a standard error, even on the longest list.
@@ -49,8 +50,11 @@ pub fn minimize(examples: [Example], targets: Targets, start: Line, max_steps: S
 
     here = path[path.size - 1]
     frame = scores.frame_for(here.line)
-    step = newton_step(derivatives(examples, targets, here.line, frame), frame)
-    next = backtrack(examples, targets, here, step) else {
+    found = derivatives(examples, targets, here.line, frame)
+    step = newton_step(found, frame)
+    lower =
+      backtrack(examples, targets, here, step) else tilt(examples, targets, here, found, frame)
+    next = lower else {
       if is_close_enough(examples, targets, here.line, step) { return path }
       fail :out_of_precision
     }
@@ -94,20 +98,29 @@ fn is_close_enough(examples: [Example], targets: Targets, line: Line, step: Step
   exact.decrement <= max_decrement
 }
 
+// The derivatives by the slope, for a line that turns about the center of the curvature. Such a
+// turn leaves the derivative by the intercept alone, so the two can be solved for separately.
+data Turn { center: F64, gradient: F64, curvature: F64 }
+
+fn turn_of(found: Derivatives) -> Turn {
+  Derivatives { gradient, hessian } = found
+  center = hessian.mixed / with_ridge(hessian.intercept)
+
+  // Only rounding can make this difference negative, and a step would then go uphill.
+  curvature = with_ridge(max(hessian.slope - center * hessian.mixed, 0.0))
+  Turn { center, gradient: gradient.slope - center * gradient.intercept, curvature }
+}
+
 // Solves hessian * change = -gradient, by eliminating the intercept.
 fn newton_step(found: Derivatives, frame: Frame) -> Step {
-  Derivatives { gradient, hessian } = found
-  intercept_curvature = with_ridge(hessian.intercept)
-  center = hessian.mixed / intercept_curvature
-
-  // Only rounding can make this difference negative, and the step would then go uphill.
-  slope_curvature = with_ridge(max(hessian.slope - center * hessian.mixed, 0.0))
-  centered = gradient.slope - center * gradient.intercept
-  slope = -centered / slope_curvature
-  intercept = -gradient.intercept / intercept_curvature - center * slope
+  turn = turn_of(found)
+  gradient = found.gradient.intercept
+  curvature = with_ridge(found.hessian.intercept)
+  slope = -turn.gradient / turn.curvature
+  intercept = -gradient / curvature - turn.center * slope
 
   // This is -gradient . change, as a sum of squares so that nothing can cancel.
-  decrement = centered.powi(2) / slope_curvature + gradient.intercept.powi(2) / intercept_curvature
+  decrement = turn.gradient.powi(2) / turn.curvature + gradient.powi(2) / curvature
   Step { frame, change: Line { slope, intercept }, decrement }
 }
 
@@ -140,6 +153,29 @@ fn backtrack(examples: [Example], targets: Targets, from: Point, step: Step) -> 
   }
 
   none
+}
+
+// Turns the line downhill by a tenth of a standard error, and returns it if that lowers the loss.
+// A far outlier can supply nearly all of the curvature, which then vanishes a little further on, so
+// that Newton's steps look finished while the minimum is far away. The loss is convex, so if this
+// doesn't lower it, no longer turn would.
+fn tilt(
+  examples: [Example],
+  targets: Targets,
+  from: Point,
+  found: Derivatives,
+  frame: Frame,
+) -> Point? {
+  claim if result is some(next) {
+    is_true_point(examples, targets, next) and next.loss < from.loss
+  }
+
+  turn = turn_of(found)
+  slope = -turn.gradient.sign() * tolerance / turn.curvature.sqrt()
+  line = from.line + frame.to_raw(Line { slope, intercept: -turn.center * slope })
+  if not line.is_finite() { return none }
+  loss = mean_loss(examples, targets, line)
+  if loss < from.loss { Point { line, loss } } else { none }
 }
 
 data ScoreRange { low: F64, high: F64 }
