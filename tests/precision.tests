@@ -61,3 +61,15 @@ test "a false minimum that comes from rounding is refused" {
   examples = examples_of([1e16, 1e16], [1e16 + 2.0, 1e16 + 2.0])
   expect fit(examples) fails :out_of_precision
 }
+
+// Returns this many examples at each of three scores, which are 1 apart.
+fn three_levels(offset: F64, size: Size, positives: [Int; 3]) -> List<Example> {
+  List.filled_by(3 * size, i => {
+    Example { score: offset + F64(i / size), is_positive: i % size < positives[i / size] }
+  })
+}
+
+test "a large set of tied scores with an offset of 1e11 gets its best fit" {
+  examples = three_levels(1e11, 10_000, [8500, 5500, 5000])
+  expect distance_from_best(examples, fit(examples).mapping) <= 0.01
+}
