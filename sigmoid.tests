@@ -22,3 +22,15 @@ test "a parameter that isn't finite is refused" {
   expect Sigmoid.new(bad, 0.0) fails ParameterNotFinite {}
   expect Sigmoid.new(1.0, bad) fails ParameterNotFinite {}
 }
+
+// `mul_add` rounds only its answer, so it says what the log-odds are, however much cancels.
+test "a probability follows its formula, however large the intercept" (
+  slope: F64,
+  score: F64,
+  shift: i8,
+) {
+  intercept = F64(shift) / 8.0 - slope * score
+  if not intercept.is_finite() { return }
+  expected = 1.0 / (1.0 + (-slope.mul_add(score, intercept)).exp())
+  expect Sigmoid.new(slope, intercept).probability(score).is_near(expected, 1e-14)
+}

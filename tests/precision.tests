@@ -73,3 +73,22 @@ test "a large set of tied scores with an offset of 1e11 gets its best fit" {
   examples = three_levels(1e11, 10_000, [8500, 5500, 5000])
   expect distance_from_best(examples, fit(examples).mapping) <= 0.01
 }
+
+type Rate = Int where 1 <= it <= 99
+type Power = Int where 6 <= it <= 12
+
+// Ties are the hard case, since equal scores round alike, and their errors add up.
+test "an offset costs a fit no more than the rounding of its two parameters" (
+  rates: (Rate, Rate, Rate),
+  power: Power,
+  digits: Rate,
+  is_negative: Bool,
+) {
+  offset = F64(10).powi(power) * (1.0 + F64(digits) / 11.0) * if is_negative { -1.0 } else { 1.0 }
+  examples = three_levels(offset, 100, [rates.0, rates.1, rates.2])
+  mapping = fit(examples).mapping
+
+  // A standard error of the log-odds is at least 2 / sqrt(size).
+  rounding = F64.epsilon() * mapping.intercept.abs() * F64(examples.size).sqrt()
+  expect distance_from_best(examples, mapping) <= 1e-6 + rounding
+}
