@@ -22,12 +22,11 @@
 ## Other rules
 - The fit starts from the flat mapping that predicts the mean target. So if all scores are equal, that
   mapping is returned, after 0 steps.
-- The fit stops when no step lowers the loss by an amount that an F64 can show. It counts as the best
-  one if Newton's estimate then puts the minimum within a tenth of a standard error, and otherwise it
-  fails with `out_of_precision`. That has to hold both for the log-odds as `probability` rounds them,
-  and for the exact ones that the slope and intercept stand for.
-- The tenth is about the two parameters. Each probability also has its own rounding, which is about
-  1e-16 times the intercept in its log-odds, and so only shows for scores with a huge offset.
+- The fit stops when neither a Newton step, nor turning the line by a tenth of a standard error,
+  lowers the loss by an amount that an F64 can show. It counts as the best one if Newton's estimate
+  then puts the minimum within a tenth of a standard error, and otherwise it fails with
+  `out_of_precision`.
+- A probability follows its formula to about 1e-14, however large the intercept is.
 - An empty set is refused with `no_positives`.
 - `probability` accepts an infinite score, and gives the mapping's limit. A finite score that's far
   enough out also rounds to exactly 0 or 1.

@@ -47,31 +47,13 @@ pub data Hessian { slope: F64, mixed: F64, intercept: F64 }
 pub data Derivatives { gradient: Line, hessian: Hessian }
 
 // Differentiates the summed loss at `line`, with respect to a change that's measured in `frame`.
+// These judge a fit, so they use the log-odds that the parameters stand for, and not `Line.at`.
 pub fn derivatives(examples: [Example], targets: Targets, line: Line, frame: Frame) -> Derivatives {
-  derivatives_at(examples, targets, frame, score => line.at(score))
-}
-
-// The same, for the line that the parameters stand for exactly. `Line.at` rounds its product, which
-// loses the digits that matter if a large intercept then cancels most of it.
-pub fn exact_derivatives(
-  examples: [Example],
-  targets: Targets,
-  line: Line,
-  frame: Frame,
-) -> Derivatives {
-  derivatives_at(examples, targets, frame, score => line.slope.mul_add(score, line.intercept))
-}
-
-fn derivatives_at(
-  examples: [Example],
-  targets: Targets,
-  frame: Frame,
-  log_odds: fn(F64) -> F64,
-) -> Derivatives {
   [slope_change, intercept_change] = Dual.variables(Dual.variables([0.0, 0.0]))
   total = math.sum_of(examples, example => {
     change = slope_change * frame.position(example.score) + intercept_change
-    log_loss(change + log_odds(example.score), target_for(example, targets))
+    log_odds = line.slope.mul_add(example.score, line.intercept)
+    log_loss(change + log_odds, target_for(example, targets))
   })
 
   [by_slope, by_intercept] = total.d

@@ -1,5 +1,5 @@
 // Minimizes the loss by Newton's method, with backtracking.
-import ./loss { Derivatives, Frame, derivatives, exact_derivatives, mean_loss }
+import ./loss { Derivatives, Frame, derivatives, mean_loss }
 import ./sigmoid { Line }
 import ./targets { Example, Targets }
 
@@ -13,10 +13,6 @@ const max_halvings = 1075
 // of a standard error, which is far less than another sample of the same size would move it.
 const tolerance = 0.1
 const max_decrement = tolerance * tolerance
-
-// Up to this intercept, rounding the log-odds can't shift a fit by more than about a thousandth of
-// a standard error, even on the longest list.
-const small_intercept = 1e6
 
 pub data Point { line: Line, loss: F64 }
 
@@ -55,7 +51,7 @@ pub fn minimize(examples: [Example], targets: Targets, start: Line, max_steps: S
     lower =
       backtrack(examples, targets, here, step) else tilt(examples, targets, here, found, frame)
     next = lower else {
-      if is_close_enough(examples, targets, here.line, step) { return path }
+      if is_close_enough(step) { return path }
       fail :out_of_precision
     }
 
@@ -78,24 +74,14 @@ spec fn is_true_point(examples: [Example], targets: Targets, point: Point) -> Bo
 // out, so that a change to the code's constants doesn't change the rule with them.
 pub spec fn is_near_minimum(examples: [Example], targets: Targets, line: Line) -> Bool {
   frame = score_range(examples).frame_for(line)
-  rounded = newton_step(derivatives(examples, targets, line, frame), frame)
-  exact = newton_step(exact_derivatives(examples, targets, line, frame), frame)
-  rounded.decrement <= 0.1 * 0.1 and (line.intercept.abs() <= 1e6 or exact.decrement <= 0.1 * 0.1)
+  newton_step(derivatives(examples, targets, line, frame), frame).decrement <= 0.1 * 0.1
 }
 
-// Judges a line from which no step lowers the loss. Rounded log-odds can have a false minimum, so
-// where that rounding matters, the exact ones have to agree.
-fn is_close_enough(examples: [Example], targets: Targets, line: Line, step: Step) -> Bool {
-  spec frame = score_range(examples).frame_for(line)
+// Judges a line from which no step lowers the loss.
+fn is_close_enough(step: Step) -> Bool {
+  claim result == (step.decrement <= 0.1 * 0.1)
 
-  proved require identical(step, newton_step(derivatives(examples, targets, line, frame), frame))
-
-  claim result == is_near_minimum(examples, targets, line)
-
-  if not (step.decrement <= max_decrement) { return false }
-  if line.intercept.abs() <= small_intercept { return true }
-  exact = newton_step(exact_derivatives(examples, targets, line, step.frame), step.frame)
-  exact.decrement <= max_decrement
+  step.decrement <= max_decrement
 }
 
 // The derivatives by the slope, for a line that turns about the center of the curvature. Such a

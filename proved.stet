@@ -1,7 +1,7 @@
 // This file is only here for its proofs, and the package's users can't import it.
 import ./calibration { Example, fit }
 import ./logistic { logistic_rises }
-import ./sigmoid { Sigmoid }
+import ./sigmoid { Sigmoid, follows_slope }
 
 // The mapping follows the sign of its slope, for any two scores.
 pub fn is_monotone(sigmoid: Sigmoid, low: F64, high: F64) -> Bool {
@@ -13,6 +13,7 @@ pub fn is_monotone(sigmoid: Sigmoid, low: F64, high: F64) -> Bool {
   at_high = sigmoid.probability(high)
   spec a = sigmoid.line().at(low)
   spec b = sigmoid.line().at(high)
+  proof follows_slope(sigmoid.line(), low, high)
   if sigmoid.slope > 0.0 {
     proof logistic_rises(a, b)
     at_low <= at_high

@@ -7,9 +7,67 @@ pub Line is vector
 
 pub fn Line.is_finite(self) -> Bool { @slope.is_finite() and @intercept.is_finite() }
 
+// Returns the log-odds, by measuring from the score of even odds. In slope * score + intercept, a
+// large intercept would cancel all but the product's rounding error. One `mul_add` would be as
+// accurate as this, but the prover can't show that it keeps every two scores in order.
 pub fn Line.at(self, score: F64) -> F64 {
   // A flat line ignores even an infinite score, where the product would be NaN.
-  if @slope == 0.0 { @intercept } else { @slope * score + @intercept }
+  if @slope == 0.0 { return @intercept }
+
+  even_odds = -@intercept / @slope
+  remainder = @slope.mul_add(even_odds, @intercept)  // This makes up for the division's rounding.
+
+  // Here even odds are beyond every finite score.
+  if not even_odds.is_finite() or not remainder.is_finite() { return @slope * score + @intercept }
+
+  rise(@slope, even_odds, score) + remainder
+}
+
+// Returns slope * (to - from). It halves first, since the difference of two scores may overflow.
+fn rise(slope: F64, from: F64, to: F64) -> F64 { slope * (to / 2.0 - from / 2.0) * 2.0 }
+
+pub proof fn follows_slope(line: Line, low: F64, high: F64) {
+  require line.is_finite(), low <= high
+
+  claim if line.slope > 0.0 { line.at(low) <= line.at(high) }
+  claim if line.slope < 0.0 { line.at(low) >= line.at(high) }
+
+  even_odds = -line.intercept / line.slope
+  remainder = line.slope.mul_add(even_odds, line.intercept)
+  if line.slope == 0.0 { return }
+  if even_odds.is_finite() and remainder.is_finite() {
+    rise_follows_slope(line.slope, even_odds, low, high)
+    a = rise(line.slope, even_odds, low)
+    b = rise(line.slope, even_odds, high)
+    prove identical(line.at(low), a + remainder)
+    prove identical(line.at(high), b + remainder)
+    if line.slope > 0.0 { sum_rises(a, b, remainder) } else { sum_rises(b, a, remainder) }
+  } else {
+    a = line.slope * low
+    b = line.slope * high
+    prove identical(line.at(low), a + line.intercept)
+    prove identical(line.at(high), b + line.intercept)
+    if line.slope > 0.0 { sum_rises(a, b, line.intercept) } else { sum_rises(b, a, line.intercept) }
+  }
+}
+
+proof fn sum_rises(low: F64, high: F64, added: F64) {
+  require low <= high, added.is_finite()
+
+  claim low + added <= high + added
+}
+
+proof fn rise_follows_slope(slope: F64, from: F64, low: F64, high: F64) {
+  require slope.is_finite(), from.is_finite(), low <= high
+
+  claim if slope > 0.0 { rise(slope, from, low) <= rise(slope, from, high) }
+  claim if slope < 0.0 { rise(slope, from, low) >= rise(slope, from, high) }
+
+  a = low / 2.0 - from / 2.0
+  b = high / 2.0 - from / 2.0
+  prove a <= b
+  prove if slope > 0.0 { slope * a <= slope * b }
+  prove if slope < 0.0 { slope * a >= slope * b }
 }
 
 // Maps a score to the probability 1 / (1 + e^-(slope * score + intercept)).

@@ -25,7 +25,7 @@ fn plain_targets(examples: [Example]) -> List<F64> {
 fn plain_loss(examples: [Example], slope: F64, intercept: F64) -> F64 {
   var total = 0.0
   for i, target in plain_targets(examples) {
-    z = slope * examples[i].score + intercept
+    z = slope.mul_add(examples[i].score, intercept)
     total += max(z, 0.0) - target * z + (1.0 + (-z.abs()).exp()).ln()
   }
 

@@ -36,7 +36,7 @@ test "sets with offsets of 1e14 to 1e16 get their best fit, or are refused" {
   }
 
   // These sets lie on both sides of the limit.
-  expect 50 <= refused <= 150
+  expect 5 <= refused <= 25
 }
 
 // Returns a pair whose best slope is this many standard errors past the largest F64. The best
@@ -55,11 +55,10 @@ test "a minimum that's out of reach by just over a tenth of a standard error is 
   expect fit(pair_out_of_reach(0.102)) fails :out_of_precision
 }
 
-// The search ends on a line that only looks best once its log-odds are rounded. It's really 0.37
-// standard errors away.
-test "a false minimum that comes from rounding is refused" {
+// If slope * score is rounded, a line that's 0.37 standard errors away looks like the best one.
+test "a false minimum that comes from rounding isn't taken for the best fit" {
   examples = examples_of([1e16, 1e16], [1e16 + 2.0, 1e16 + 2.0])
-  expect fit(examples) fails :out_of_precision
+  expect distance_from_best(examples, fit(examples).mapping) <= 0.1
 }
 
 // Returns this many examples at each of three scores, which are 1 apart.
