@@ -181,7 +181,7 @@ fn score_range(examples: [Example]) -> ScoreRange {
 fn ScoreRange.frame_for(self, line: Line) -> Frame {
   if @low == @high { return Frame { origin: @low, unit: 1.0 } }
 
-  even_odds = if line.slope == 0.0 { @low } else { -line.intercept / line.slope }
+  even_odds = if line.slope == 0.0 { @low } else { line.even_odds() }
   (_, exponent) = min(@high - @low, F64.max_value()).frexp()
   Frame { origin: min(max(even_odds, @low), @high), unit: F64(1).ldexp(exponent - 1) }
 }

@@ -14,61 +14,22 @@ pub fn Line.at(self, score: F64) -> F64 {
   // A flat line ignores even an infinite score, where the product would be NaN.
   if @slope == 0.0 { return @intercept }
 
-  even_odds = -@intercept / @slope
-  remainder = @slope.mul_add(even_odds, @intercept)  // This makes up for the division's rounding.
+  origin = @even_odds()
+  at_origin = @slope.mul_add(origin, @intercept)
 
-  // Here even odds are beyond every finite score.
-  if not even_odds.is_finite() or not remainder.is_finite() { return @slope * score + @intercept }
+  // This is always finite, but the prover can't see why. Falling back on the plain formula, and not
+  // on a panic, keeps it proved that every score has a probability.
+  if not at_origin.is_finite() { return @slope * score + @intercept }
+  rise(@slope, origin, score) + at_origin
+}
 
-  rise(@slope, even_odds, score) + remainder
+// Returns the finite score that's nearest to even odds, for a line that isn't flat.
+pub fn Line.even_odds(self) -> F64 {
+  (-@intercept / @slope).clamp(-F64.max_value(), F64.max_value())
 }
 
 // Returns slope * (to - from). It halves first, since the difference of two scores may overflow.
 fn rise(slope: F64, from: F64, to: F64) -> F64 { slope * (to / 2.0 - from / 2.0) * 2.0 }
-
-pub proof fn follows_slope(line: Line, low: F64, high: F64) {
-  require line.is_finite(), low <= high
-
-  claim if line.slope > 0.0 { line.at(low) <= line.at(high) }
-  claim if line.slope < 0.0 { line.at(low) >= line.at(high) }
-
-  even_odds = -line.intercept / line.slope
-  remainder = line.slope.mul_add(even_odds, line.intercept)
-  if line.slope == 0.0 { return }
-  if even_odds.is_finite() and remainder.is_finite() {
-    rise_follows_slope(line.slope, even_odds, low, high)
-    a = rise(line.slope, even_odds, low)
-    b = rise(line.slope, even_odds, high)
-    prove identical(line.at(low), a + remainder)
-    prove identical(line.at(high), b + remainder)
-    if line.slope > 0.0 { sum_rises(a, b, remainder) } else { sum_rises(b, a, remainder) }
-  } else {
-    a = line.slope * low
-    b = line.slope * high
-    prove identical(line.at(low), a + line.intercept)
-    prove identical(line.at(high), b + line.intercept)
-    if line.slope > 0.0 { sum_rises(a, b, line.intercept) } else { sum_rises(b, a, line.intercept) }
-  }
-}
-
-proof fn sum_rises(low: F64, high: F64, added: F64) {
-  require low <= high, added.is_finite()
-
-  claim low + added <= high + added
-}
-
-proof fn rise_follows_slope(slope: F64, from: F64, low: F64, high: F64) {
-  require slope.is_finite(), from.is_finite(), low <= high
-
-  claim if slope > 0.0 { rise(slope, from, low) <= rise(slope, from, high) }
-  claim if slope < 0.0 { rise(slope, from, low) >= rise(slope, from, high) }
-
-  a = low / 2.0 - from / 2.0
-  b = high / 2.0 - from / 2.0
-  prove a <= b
-  prove if slope > 0.0 { slope * a <= slope * b }
-  prove if slope < 0.0 { slope * a >= slope * b }
-}
 
 // Maps a score to the probability 1 / (1 + e^-(slope * score + intercept)).
 pub type Sigmoid { pub readonly slope: F64, pub readonly intercept: F64 }
@@ -111,6 +72,53 @@ pub fn Sigmoid.probability(self, score: F64) -> F64 fails ScoreIsNan {
 
   if score.is_nan() { fail ScoreIsNan {} }
   log_odds = @line().at(score)
+  proof follows_slope(@line(), score, score)
   proof logistic_rises(log_odds, log_odds)
   logistic(log_odds)
+}
+
+// The rest of this file proves that `Line.at` is monotone.
+
+pub proof fn follows_slope(line: Line, low: F64, high: F64) {
+  require line.is_finite(), low <= high
+
+  claim if line.slope > 0.0 { line.at(low) <= line.at(high) }
+  claim if line.slope < 0.0 { line.at(low) >= line.at(high) }
+
+  if line.slope == 0.0 { return }
+  origin = line.even_odds()
+  at_origin = line.slope.mul_add(origin, line.intercept)
+  if at_origin.is_finite() {
+    rise_follows_slope(line.slope, origin, low, high)
+    a = rise(line.slope, origin, low)
+    b = rise(line.slope, origin, high)
+    prove identical(line.at(low), a + at_origin)
+    prove identical(line.at(high), b + at_origin)
+    if line.slope > 0.0 { sum_rises(a, b, at_origin) } else { sum_rises(b, a, at_origin) }
+  } else {
+    a = line.slope * low
+    b = line.slope * high
+    prove identical(line.at(low), a + line.intercept)
+    prove identical(line.at(high), b + line.intercept)
+    if line.slope > 0.0 { sum_rises(a, b, line.intercept) } else { sum_rises(b, a, line.intercept) }
+  }
+}
+
+proof fn sum_rises(low: F64, high: F64, added: F64) {
+  require low <= high, added.is_finite()
+
+  claim low + added <= high + added
+}
+
+proof fn rise_follows_slope(slope: F64, from: F64, low: F64, high: F64) {
+  require slope.is_finite(), from.is_finite(), low <= high
+
+  claim if slope > 0.0 { rise(slope, from, low) <= rise(slope, from, high) }
+  claim if slope < 0.0 { rise(slope, from, low) >= rise(slope, from, high) }
+
+  a = low / 2.0 - from / 2.0
+  b = high / 2.0 - from / 2.0
+  prove a <= b
+  prove if slope > 0.0 { slope * a <= slope * b }
+  prove if slope < 0.0 { slope * a >= slope * b }
 }

@@ -34,3 +34,10 @@ test "a probability follows its formula, however large the intercept" (
   expected = 1.0 / (1.0 + (-slope.mul_add(score, intercept)).exp())
   expect Sigmoid.new(slope, intercept).probability(score).is_near(expected, 1e-14)
 }
+
+test "a probability follows its formula when even odds are just past the largest score" {
+  (slope, score) = (each(1e-298, -1e-298), each(F64.max_value(), -F64.max_value()))
+  intercept = each(1.0, -1.0) - slope * score
+  expected = 1.0 / (1.0 + (-slope.mul_add(score, intercept)).exp())
+  expect Sigmoid.new(slope, intercept).probability(score).is_near(expected, 1e-14)
+}
