@@ -161,9 +161,11 @@ fn expect_best_or_true_refusal(examples: [Example]) {
   distance = distance_from_best(examples, found.mapping)
   expect distance <= 0.11
 
-  // Given room, a fit only stops where the rounding of the summed loss hides the next gain.
-  rounding = F64(examples.size) * F64.epsilon() * (1.0 + intercept.abs())
-  if not is_cramped(examples) { expect distance <= 4.0 * rounding.sqrt() }
+  // Given room, a fit only stops where the rounding of the summed loss hides the next gain, or
+  // where the two parameters can't be rounded any closer.
+  size = F64(examples.size)
+  limit = 4.0 * (size * F64.epsilon()).sqrt() + F64.epsilon() * intercept.abs() * size.sqrt()
+  if not is_cramped(examples) { expect distance <= limit }
 }
 
 test "any floats at all give the best fit or a true refusal" (rows: List<(F64, Bool)>) {
