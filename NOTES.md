@@ -7,6 +7,8 @@
   positive examples, and 1 / (N + 2) for N negative ones.
 - **Which loss is returned?** The one that the fit lowers: the mean log-loss against the softened
   targets, in nats. It isn't the loss against the hard labels.
+- **Should one far score be allowed to flatten the mapping?** With softened targets, a sentinel such as
+  999999 does that to the best fit, even if its label agrees with the rest. It isn't refused or clipped.
 
 ## Rules that must always hold
 1. Every example is counted once, in its own class, and a set that lacks either class is refused.

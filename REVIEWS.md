@@ -8,6 +8,7 @@ outlier built from a known answer, and README.md's example from another project.
 ran out of steps or was slow, and the random sets were all fitted correctly.
 
 ### Bugs
+Both have since been fixed.
 1. **A fit that isn't the best is returned without warning.**
    - Input: at score -1, 1,500,000 negatives and 500,000 positives. At score 1, 500,000 negatives
      and 1,500,000 positives. One more positive at 1.9994e12.
@@ -30,8 +31,9 @@ ran out of steps or was slow, and the random sets were all fitted correctly.
   targets that the spec asks for, so there's no warning. Should `fit` refuse or clip such scores?
 - **Scores that point the wrong way get a falling mapping,** so swapped labels go unnoticed unless
   the caller looks at the slope. Should such a set be refused?
-- **At huge offsets, `fit` gives up although some slope and intercept would do.** Most sets of
-  100,000 with an offset of 1e13 times their spread were refused. The caller is told, and can
-  subtract the offset. Is that enough?
-- **At huge offsets, each probability is rounded too.** It was off its own formula by 0.0001 at an
-  offset of 1e13, and by 0.015 at 1e15, with no warning.
+- **At huge offsets, `fit` gives up although some slope and intercept would do.** Since the fixes,
+  that starts at about 1e13 times the scores' spread for a million examples. The caller is told, and
+  can subtract the offset. Is that enough?
+
+One more named gap went with the second bug. Each probability had its own rounding, which was 0.015
+at an offset of 1e15.
