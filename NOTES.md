@@ -1,14 +1,7 @@
 # Notes
 
 ## Open questions about the spec
-- **Which way is the mapping monotone?** The spec doesn't say. If higher scores go with the negative
-  label, the slope is negative and the mapping falls. Such a set isn't refused.
-- **Which softened targets?** The spec gives no formula, so they're Platt's: (P + 1) / (P + 2) for P
-  positive examples, and 1 / (N + 2) for N negative ones.
-- **Which loss is returned?** The one that the fit lowers: the mean log-loss against the softened
-  targets, in nats. It isn't the loss against the hard labels.
-- **Should one far score be allowed to flatten the mapping?** With softened targets, a sentinel such as
-  999999 does that to the best fit, even if its label agrees with the rest. It isn't refused or clipped.
+None.
 
 ## Rules that must always hold
 1. Every example is counted once, in its own class, and a set that lacks either class is refused.
@@ -20,8 +13,19 @@
 5. I always get finite parameters, even from perfectly separated data, and a probability is always a
    number from 0 to 1.
 6. A fit that I'm given is the best one. If that wasn't reached, I'm told.
+7. A weighted set gets the same counts and targets as that set written out in full, and its best fit,
+   or I'm told that it wasn't reached.
+8. A moved mapping keeps its slope exactly, has a finite intercept, and never swaps two scores against
+   that slope.
+9. Programs that use the package today need no change, and get the same answers as fast.
 
 ## Other rules
+- If higher scores go with the negative label, the slope is negative and the mapping falls. Such a set
+  isn't refused.
+- The targets are Platt's: (P + 1) / (P + 2) for P positive cases, and 1 / (N + 2) for N negative ones.
+- The loss is the mean log-loss against the softened targets, in nats, and not against the hard labels.
+- A far score is neither refused nor clipped, though it flattens the mapping. README.md warns of that.
+- At huge offsets, a fit may give up even where a good enough slope and intercept exist.
 - The fit starts from the flat mapping that predicts the mean target. So if all scores are equal, that
   mapping is returned, after 0 steps.
 - The fit stops when neither a Newton step, nor turning the line by a tenth of a standard error,
@@ -33,3 +37,22 @@
 - `probability` accepts an infinite score, and gives the mapping's limit. A finite score that's far
   enough out also rounds to exactly 0 or 1.
 - `Sigmoid.new` refuses a slope or an intercept that isn't finite.
+
+### Weights
+- A weight is the whole number of cases that an example stands for. The result is that of the set
+  written out in full, and "best" is judged in that set's standard errors. Last digits and the number
+  of steps may differ.
+- An example of weight 0 is left out, whatever its score. It supplies no class, and keeps its index.
+- The weights may add up to 10^12. Time and memory go by the number of examples.
+- The refusal is the first of these that applies: a negative weight; a score that isn't finite, with a
+  weight above 0; a total above 10^12, however large; no positives; no negatives; too few steps or too
+  little precision. A weight or a score that's named is the first such one.
+
+### Base rates
+- Moving a mapping keeps its slope, and adds ln(new / (1 - new)) - ln(old / (1 - old)) to its
+  intercept. Equal rates give exactly the same mapping.
+- A fit's base rate is its count of positives over its two counts together. Moving its mapping leaves
+  the fit and its loss alone.
+- A rate that isn't strictly between 0 and 1 is refused, saying which it was, the old one first.
+- A move is refused for lack of precision if the new intercept would miss its true value by more than
+  0.01.
