@@ -22,6 +22,7 @@ pub type Targets = targets.Targets
 pub type Sigmoid = sigmoid.Sigmoid
 pub type ParameterNotFinite = sigmoid.ParameterNotFinite
 pub type ScoreIsNan = sigmoid.ScoreIsNan
+pub type MoveError = sigmoid.MoveError
 
 pub data Fit {
   // Holds the fitted slope and intercept, and maps new scores to probabilities.
@@ -34,6 +35,13 @@ pub data Fit {
   losses: List<F64>,
   counts: ClassCounts,
   targets: Targets,
+}
+
+// Returns the share of positives in the set that was fitted, which is the rate to move from.
+pub fn Fit.base_rate(self) -> F64 {
+  claim 0.0 < result < 1.0
+
+  F64(@counts.positives) / F64(@counts.positives + @counts.negatives)
 }
 
 pub type FitError =

@@ -50,6 +50,9 @@ test "a failure says what's wrong" {
   expect "{FitError.out_of_precision}".contains("too close together")
   expect "{ParameterNotFinite {}}" == "the slope and the intercept must be finite"
   expect "{ScoreIsNan {}}" == "the score is NaN, so it has no probability"
+  expect "{MoveError.old_rate_out_of_range}" == "the old base rate isn't strictly between 0 and 1"
+  expect "{MoveError.new_rate_out_of_range}" == "the new base rate isn't strictly between 0 and 1"
+  expect "{MoveError.out_of_precision}".contains("intercept is too large")
 }
 
 test "max_steps allows exactly that many steps, and doesn't change the fit" {

@@ -77,6 +77,45 @@ pub fn Sigmoid.probability(self, score: F64) -> F64 fails ScoreIsNan {
   logistic(log_odds)
 }
 
+pub type MoveError = old_rate_out_of_range | new_rate_out_of_range | out_of_precision
+
+MoveError is Shown {
+  fn text(self) -> Text {
+    match self {
+      :old_rate_out_of_range => "the old base rate isn't strictly between 0 and 1"
+      :new_rate_out_of_range => "the new base rate isn't strictly between 0 and 1"
+      :out_of_precision => "the intercept is too large for an F64 to hold the move to within 0.01"
+    }
+  }
+}
+
+// The most that rounding may cost a moved intercept.
+const max_miss = 0.01
+
+// Returns the mapping for a population whose share of positives is `new_rate`, where this one's is
+// `old_rate`. That's only right if each class's scores are spread the same way in both.
+pub fn Sigmoid.moved(self, old_rate: F64, new_rate: F64) -> Sigmoid fails MoveError {
+  claim (fails :old_rate_out_of_range) == not 0.0 < old_rate < 1.0
+  claim (fails :new_rate_out_of_range) == (0.0 < old_rate < 1.0 and not 0.0 < new_rate < 1.0)
+  claim if 0.0 < old_rate < 1.0 and old_rate == new_rate { succeeds and identical(result, self) }
+  claim if succeeds {
+    identical(result.slope, @slope) and result.intercept.is_finite()
+  }
+
+  if not 0.0 < old_rate < 1.0 { fail :old_rate_out_of_range }
+  if not 0.0 < new_rate < 1.0 { fail :new_rate_out_of_range }
+  if old_rate == new_rate { return self }  // Adding 0 would change an intercept of -0.
+
+  shift = log_odds_of(new_rate) - log_odds_of(old_rate)
+  intercept = @intercept + shift
+
+  // Where rounding could matter, the two intercepts are so close that their difference is exact.
+  if not (intercept - @intercept).is_near(shift, max_miss) { fail :out_of_precision }
+  Sigmoid { slope: @slope, intercept }
+}
+
+fn log_odds_of(rate: F64) -> F64 { (rate / (1.0 - rate)).ln() }
+
 // The rest of this file proves that `Line.at` is monotone.
 
 pub proof fn follows_slope(line: Line, low: F64, high: F64) {
