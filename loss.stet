@@ -6,7 +6,7 @@ import ./targets { Example, Targets }
 
 // Returns -t ln(p) - (1 - t) ln(1 - p), where p is the probability for these log-odds. Each branch
 // takes `exp` of a number that isn't positive, so that it can't overflow.
-fn log_loss<T: Elementary>(log_odds: T, target: F64) -> T {
+pub fn log_loss<T: Elementary>(log_odds: T, target: F64) -> T {
   if log_odds.real() < 0.0 {
     log_odds.exp().log1p() - log_odds * target
   } else {
@@ -34,7 +34,7 @@ pub fn mean_loss(examples: [Example], targets: Targets, line: Line) -> F64 {
 pub data Frame { origin: F64, unit: F64 }
 
 // This divides first, since the difference of two scores may overflow.
-fn Frame.position(self, score: F64) -> F64 { score / @unit - @origin / @unit }
+pub fn Frame.position(self, score: F64) -> F64 { score / @unit - @origin / @unit }
 
 // Converts a line over this frame's positions to the same line over raw scores.
 pub fn Frame.to_raw(self, line: Line) -> Line {
@@ -56,6 +56,11 @@ pub fn derivatives(examples: [Example], targets: Targets, line: Line, frame: Fra
     log_loss(change + log_odds, target_for(example, targets))
   })
 
+  Derivatives.of(total)
+}
+
+// Reads the derivatives out of a loss whose two variables are the slope and the intercept.
+pub fn Derivatives.of(total: Dual<Dual<F64, 2>, 2>) -> Derivatives {
   [by_slope, by_intercept] = total.d
   Derivatives {
     gradient: Line { slope: by_slope.v, intercept: by_intercept.v },

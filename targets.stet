@@ -49,3 +49,8 @@ pub fn ClassCounts.targets(self) -> Targets {
 
 // For a target, this is the nearest F64, since both parts convert exactly.
 pub fn Fraction.value(self) -> F64 { F64(@numerator) / F64(@denominator) }
+
+// Returns 1 minus the fraction. For a target, this too is the nearest F64.
+pub fn Fraction.complement(self) -> F64 {
+  (F64(@denominator) - F64(@numerator)) / F64(@denominator)
+}

@@ -1,0 +1,66 @@
+// The log-loss of a weighted set, in forms that keep their digits at 10^12 cases. A plain fit has
+// no need of these, and its answers mustn't change, so it keeps those in loss.stet.
+import math
+import extra/dual { Dual, Elementary }
+import ./loss { Derivatives, Frame, log_loss }
+import ./sigmoid { Line }
+import ./targets { Targets }
+import ./weights { WeightedExample }
+
+// An example's loss is worked out for the label that it doesn't have, whose target is tiny. As an
+// F64, a target that's within 1e-12 of 1 would hold only four digits of that gap.
+data OtherLabel { sign: F64, target: F64 }
+
+fn other_label(example: WeightedExample, targets: Targets) -> OtherLabel {
+  if example.is_positive {
+    OtherLabel { sign: -1.0, target: targets.positive.complement() }
+  } else {
+    OtherLabel { sign: 1.0, target: targets.negative.value() }
+  }
+}
+
+// Returns the summed loss of the cases that an example stands for.
+fn loss_of<T: Elementary>(example: WeightedExample, targets: Targets, log_odds: T) -> T {
+  other = other_label(example, targets)
+  log_loss(log_odds * other.sign, other.target) * F64(example.weight)
+}
+
+pub fn mean_loss(examples: [WeightedExample], targets: Targets, line: Line) -> F64 {
+  var total = math.ExactSum.new()
+  for example in examples { total.add(loss_of(example, targets, line.at(example.score))) }
+  total.value() / examples.sum(example => F64(example.weight))
+}
+
+// A line over a frame's positions. Unlike one over raw scores, it loses no digits to their offset.
+pub data FramedLine { frame: Frame, line: Line }
+
+pub fn FramedLine.at(self, score: F64) -> F64 {
+  @line.slope.mul_add(@frame.position(score), @line.intercept)
+}
+
+// Differentiates the summed loss at `here`, with respect to a change that's measured in its frame.
+pub fn derivatives(examples: [WeightedExample], targets: Targets, here: FramedLine) -> Derivatives {
+  [slope_change, intercept_change] = Dual.variables(Dual.variables([0.0, 0.0]))
+  Derivatives.of(math.sum_of(examples, example => {
+    change = slope_change * here.frame.position(example.score) + intercept_change
+    loss_of(example, targets, change + here.at(example.score))
+  }))
+}
+
+// Returns how much a change to the line lowers the summed loss. Subtracting two losses of 1e11
+// would hide any gain under 1e-5, so this works out each example's gain from its change in
+// log-odds.
+pub fn gain(examples: [WeightedExample], targets: Targets, from: FramedLine, change: Line) -> F64 {
+  shift = FramedLine { ..from, line: change }
+  math.sum_of(examples, example => {
+    OtherLabel { sign, target } = other_label(example, targets)
+    (start, rise) = (sign * from.at(example.score), sign * shift.at(example.score))
+    each_case = if rise.abs() < 1.0 {
+      target * rise - (rise.expm1() / (1.0 + (-start).exp())).log1p()
+    } else {
+      log_loss(start, target) - log_loss(start + rise, target)
+    }
+
+    each_case * F64(example.weight)
+  })
+}

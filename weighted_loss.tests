@@ -1,0 +1,60 @@
+import ./targets { ClassCounts, Example }
+import ./weights { count_cases }
+
+const sample: List<WeightedExample> = [
+  WeightedExample { score: -1.0, is_positive: true, weight: 2 },
+  WeightedExample { score: 0.5, is_positive: false, weight: 5 },
+  WeightedExample { score: 3.0, is_positive: true, weight: 1 },
+]
+
+const raw = Frame { origin: 0.0, unit: 1.0 }
+
+test "the loss and its derivatives are those of the set written out in full" {
+  frame = Frame { origin: each(0.0, 1.5), unit: each(1.0, 4.0) }
+  here = FramedLine { frame, line: Line { slope: each(0.0, 2.0, -0.7), intercept: each(0.0, 2.0) } }
+  line = frame.to_raw(here.line)
+  targets = count_cases(sample).targets()
+  full = sample.flat_map(e => {
+    List.filled(e.weight, Example { score: e.score, is_positive: e.is_positive })
+  })
+
+  found = derivatives(sample, targets, here)
+  expected = loss.derivatives(full, targets, line, frame)
+  expect mean_loss(sample, targets, line).is_near(loss.mean_loss(full, targets, line), 1e-14)
+  expect found.gradient.slope.is_near(expected.gradient.slope, 1e-13)
+  expect found.gradient.intercept.is_near(expected.gradient.intercept, 1e-13)
+  expect found.hessian.slope.is_near(expected.hessian.slope, 1e-13)
+  expect found.hessian.mixed.is_near(expected.hessian.mixed, 1e-13)
+  expect found.hessian.intercept.is_near(expected.hessian.intercept, 1e-13)
+}
+
+test "a gain is the fall in the summed loss" {
+  targets = count_cases(sample).targets()
+  line = Line { slope: each(0.0, 2.0, -900.0), intercept: each(0.0, -1.0) }
+  change = Line { slope: each(0.0, 0.3, -0.9, 800.0), intercept: each(0.0, 0.1, -40.0) }
+  fall = 8.0 * (mean_loss(sample, targets, line) - mean_loss(sample, targets, line + change))
+  expect gain(sample, targets, FramedLine { frame: raw, line }, change).is_near(fall, 1e-11)
+}
+
+fn pair(score: F64, weight: Int) -> List<WeightedExample> {
+  [
+    WeightedExample { score: -score, is_positive: false, weight },
+    WeightedExample { score, is_positive: true, weight },
+  ]
+}
+
+// At the minimum, a change of c in the log-odds costs each case c^2 / 8.
+test "a gain keeps its digits where the loss can't show it" {
+  examples = pair(0.0, 500_000_000_000)
+  targets = count_cases(examples).targets()
+  best = FramedLine { frame: raw, line: Line { slope: 0.0, intercept: 0.0 } }
+  change = Line { slope: 0.0, intercept: 1e-10 }
+  expect gain(examples, targets, best, change).is_near(-1.25e-9, 1e-13)
+}
+
+// This far out, the loss is the log-odds times the target's distance from 0 or 1.
+test "a target near 1 keeps its digits" {
+  examples = pair(1.0, 500_000_000_000)
+  found = mean_loss(examples, count_cases(examples).targets(), Line { slope: 1e3, intercept: 0.0 })
+  expect (found * 500_000_000_002.0).is_near(1e3, 1e-12)
+}
