@@ -9,13 +9,17 @@ pub module
 must only panic explicitly
 
 import ./loss { mean_loss }
-import ./newton { is_near_minimum, minimize }
+import ./newton { Point, is_near_minimum, minimize }
 import ./sigmoid { Line }
 import ./targets { count_classes }
+import ./weighted_newton
+import ./weights { count_cases }
 
 pub type Count = targets.Count
 
 pub type Example = targets.Example
+pub type WeightedExample = weights.WeightedExample
+pub type WeightedFitError = weights.WeightedFitError
 pub type ClassCounts = targets.ClassCounts
 pub type Fraction = targets.Fraction
 pub type Targets = targets.Targets
@@ -127,6 +131,29 @@ pub fn fit(examples: [Example], max_steps: Size = 100) -> Fit fails FitError {
     }
   }
 
+  fit_from(path, counts)
+}
+
+// Finds what `fit` would for the set written out in full, with each example repeated as many times
+// as its weight. The weights may add up to 10^12, and don't affect the time that's taken.
+pub fn fit_weighted(examples: [WeightedExample], max_steps: Size = 100) -> Fit
+    fails WeightedFitError {
+  counts = count_cases(examples)
+  kept = examples.filter(e => e.weight > 0)
+  start = weighted_newton.best_flat_line(counts)
+  path = weighted_newton.minimize(kept, counts.targets(), start, max_steps) catch e {
+    fail match e {
+      :out_of_steps => WeightedFitError.out_of_steps
+      :out_of_precision => WeightedFitError.out_of_precision
+    }
+  }
+
+  fit_from(path, counts)
+}
+
+fn fit_from(path: [Point], counts: ClassCounts) -> Fit {
+  proved require not path.is_empty() and path[path.size - 1].line.is_finite()
+
   end = path[path.size - 1]
   Fit {
     mapping: end.line.to_sigmoid(),
@@ -134,7 +161,7 @@ pub fn fit(examples: [Example], max_steps: Size = 100) -> Fit fails FitError {
     steps: path.size - 1,
     losses: path.map(point => point.loss),
     counts,
-    targets,
+    targets: counts.targets(),
   }
 }
 

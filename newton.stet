@@ -4,10 +4,10 @@ import ./sigmoid { Line }
 import ./targets { Example, Targets }
 
 // A step has to gain at least this share of what the gradient promised (Armijo's condition).
-const sufficient_share = 1e-4
+pub const sufficient_share = 1e-4
 
 // After this many halvings, an F64 of 1 has become 0.
-const max_halvings = 1075
+pub const max_halvings = 1075
 
 // When no step lowers the loss any more, the line has to be this close to the minimum. It's a tenth
 // of a standard error, which is far less than another sample of the same size would move it.
@@ -20,7 +20,7 @@ pub type Unfinished = out_of_steps | out_of_precision
 
 // A full Newton step, in a frame. Its decrement is what the gradient promises that the summed loss
 // will fall by, and also estimates the squared distance to the minimum, in standard errors.
-data Step { frame: Frame, change: Line, decrement: F64 }
+pub data Step { frame: Frame, change: Line, decrement: F64 }
 
 // Returns the starting point, followed by the point after each step.
 pub fn minimize(examples: [Example], targets: Targets, start: Line, max_steps: Size) -> List<Point>
@@ -78,7 +78,7 @@ pub spec fn is_near_minimum(examples: [Example], targets: Targets, line: Line) -
 }
 
 // Judges a line from which no step lowers the loss.
-fn is_close_enough(step: Step) -> Bool {
+pub fn is_close_enough(step: Step) -> Bool {
   claim result == (step.decrement <= 0.1 * 0.1)
 
   step.decrement <= max_decrement
@@ -98,7 +98,7 @@ fn turn_of(found: Derivatives) -> Turn {
 }
 
 // Solves hessian * change = -gradient, by eliminating the intercept.
-fn newton_step(found: Derivatives, frame: Frame) -> Step {
+pub fn newton_step(found: Derivatives, frame: Frame) -> Step {
   turn = turn_of(found)
   gradient = found.gradient.intercept
   curvature = with_ridge(found.hessian.intercept)
@@ -156,12 +156,17 @@ fn tilt(
     is_true_point(examples, targets, next) and next.loss < from.loss
   }
 
-  turn = turn_of(found)
-  slope = -turn.gradient.sign() * tolerance / turn.curvature.sqrt()
-  line = from.line + frame.to_raw(Line { slope, intercept: -turn.center * slope })
+  line = from.line + frame.to_raw(downhill_turn(found))
   if not line.is_finite() { return none }
   loss = mean_loss(examples, targets, line)
   if loss < from.loss { Point { line, loss } } else { none }
+}
+
+// Returns the change that turns a line downhill by a tenth of a standard error.
+pub fn downhill_turn(found: Derivatives) -> Line {
+  turn = turn_of(found)
+  slope = -turn.gradient.sign() * tolerance / turn.curvature.sqrt()
+  Line { slope, intercept: -turn.center * slope }
 }
 
 data ScoreRange { low: F64, high: F64 }
@@ -182,6 +187,11 @@ fn ScoreRange.frame_for(self, line: Line) -> Frame {
   if @low == @high { return Frame { origin: @low, unit: 1.0 } }
 
   even_odds = if line.slope == 0.0 { @low } else { line.even_odds() }
-  (_, exponent) = min(@high - @low, F64.max_value()).frexp()
-  Frame { origin: min(max(even_odds, @low), @high), unit: F64(1).ldexp(exponent - 1) }
+  Frame { origin: min(max(even_odds, @low), @high), unit: unit_for(@high - @low) }
+}
+
+// Returns a frame's unit for scores that are this far apart.
+pub fn unit_for(spread: F64) -> F64 {
+  (_, exponent) = min(spread, F64.max_value()).frexp()
+  F64(1).ldexp(exponent - 1)
 }

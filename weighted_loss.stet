@@ -34,6 +34,16 @@ pub fn mean_loss(examples: [WeightedExample], targets: Targets, line: Line) -> F
 // A line over a frame's positions. Unlike one over raw scores, it loses no digits to their offset.
 pub data FramedLine { frame: Frame, line: Line }
 
+pub fn FramedLine.of(raw: Line) -> FramedLine {
+  FramedLine { frame: Frame { origin: 0.0, unit: 1.0 }, line: raw }
+}
+
+// Rounds the line to one over raw scores.
+pub fn FramedLine.to_raw(self) -> Line {
+  slope = @line.slope / @frame.unit
+  Line { slope, intercept: slope.mul_add(-@frame.origin, @line.intercept) }
+}
+
 pub fn FramedLine.at(self, score: F64) -> F64 {
   @line.slope.mul_add(@frame.position(score), @line.intercept)
 }
@@ -55,12 +65,24 @@ pub fn gain(examples: [WeightedExample], targets: Targets, from: FramedLine, cha
   math.sum_of(examples, example => {
     OtherLabel { sign, target } = other_label(example, targets)
     (start, rise) = (sign * from.at(example.score), sign * shift.at(example.score))
-    each_case = if rise.abs() < 1.0 {
-      target * rise - (rise.expm1() / (1.0 + (-start).exp())).log1p()
+    each_case = if start > 0.0 {
+      case_gain(-start, -rise, 1.0 - target)
     } else {
-      log_loss(start, target) - log_loss(start + rise, target)
+      case_gain(start, rise, target)
     }
 
     each_case * F64(example.weight)
   })
+}
+
+// The loss is ln(1 + e^z) - target * z. The second term's change is taken straight from the rise,
+// which a huge z would round away, and the first term is small for log-odds that aren't positive.
+fn case_gain(log_odds: F64, rise: F64, target: F64) -> F64 {
+  growth = if rise.abs() < 1.0 {
+    (rise.expm1() / (1.0 + (-log_odds).exp())).log1p()
+  } else {
+    log_loss(log_odds + rise, 0.0) - log_loss(log_odds, 0.0)
+  }
+
+  target * rise - growth
 }

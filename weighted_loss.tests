@@ -58,3 +58,11 @@ test "a target near 1 keeps its digits" {
   found = mean_loss(examples, count_cases(examples).targets(), Line { slope: 1e3, intercept: 0.0 })
   expect (found * 500_000_000_002.0).is_near(1e3, 1e-12)
 }
+
+test "a gain keeps its digits at log-odds that would round the change away" {
+  examples = pair(1.0, 1)
+  (slope, expected) = each((1e22, -4.0), (-1e22, 8.0))
+  from = FramedLine { frame: raw, line: Line { slope, intercept: 0.0 } }
+  change = Line { slope: 6.0, intercept: 0.0 }
+  expect gain(examples, count_cases(examples).targets(), from, change).is_near(expected, 1e-14)
+}

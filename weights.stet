@@ -16,6 +16,21 @@ pub type WeightedFitError =
   | out_of_steps
   | out_of_precision
 
+WeightedFitError is Shown {
+  fn text(self) -> Text {
+    match self {
+      :negative_weight(index) => "the weight at index {index} is negative"
+      :score_not_finite(index) => "the score at index {index} isn't finite"
+      :total_too_large => "the weights add up to more than 10^12"
+      :no_positives => "no positive example has a weight above 0"
+      :no_negatives => "no negative example has a weight above 0"
+      :out_of_steps => "the fit needs more steps than max_steps allows"
+      :out_of_precision =>
+        "the scores are too close together for an F64 slope and intercept: shift or rescale them"
+    }
+  }
+}
+
 pub fn count_cases(examples: [WeightedExample]) -> ClassCounts fails WeightedFitError {
   if examples.find_where(e => e.weight < 0) is some(index) { fail :negative_weight(index) }
   if examples.find_where(e => e.weight > 0 and not e.score.is_finite()) is some(index) {

@@ -1,0 +1,123 @@
+// Minimizes a weighted set's loss, by the steps of newton.stet.
+//
+// That search stops where the mean loss can't show a gain. At 10^12 cases, this hides whole steps:
+// it would stop at a flat line whenever one light, far example supplies the curvature. So this one
+// judges a step by `gain`, and only rounds its line to a raw slope and intercept to report it.
+import ./loss { Frame }
+import ./newton {
+  Point, Unfinished, downhill_turn, is_close_enough, max_halvings, newton_step, sufficient_share,
+  unit_for,
+}
+import ./sigmoid { Line }
+import ./targets { ClassCounts, Targets }
+import ./weighted_loss { FramedLine, derivatives, gain, mean_loss }
+import ./weights { WeightedExample }
+
+// A smaller gain in the summed loss is worth under 1e-8 standard errors, and may be only rounding.
+const min_gain = 1e-16
+
+// Steps that the mean loss can't show aren't reported, so they don't count against `max_steps`.
+const max_unseen_steps = 100
+
+// Returns the starting point, followed by the point after each step that the mean loss shows.
+pub fn minimize(
+  examples: [WeightedExample],
+  targets: Targets,
+  start: Line,
+  max_steps: Size,
+) -> List<Point> fails Unfinished {
+  lines = search(examples, targets, start, max_steps + max_unseen_steps)
+  best = lines.last() else start
+  if not is_best(examples, targets, best) { fail :out_of_precision }
+
+  var path: List<Point> = [Point { line: start, loss: mean_loss(examples, targets, start) }]
+  end = Point { line: best, loss: mean_loss(examples, targets, best) }
+  if not end.loss < path[0].loss {
+    if is_best(examples, targets, start) { return path }
+    fail :out_of_precision
+  }
+
+  for line in lines {
+    if not line.is_finite() { continue }
+    loss = mean_loss(examples, targets, line)
+    if end.loss < loss < path[path.size - 1].loss { path.push(Point { line, loss }) }
+  }
+
+  if path.size > max_steps { fail :out_of_steps }
+  path.push(end)
+  path
+}
+
+// Judges a line as it will be returned, which rounding may have taken away from the minimum.
+fn is_best(examples: [WeightedExample], targets: Targets, line: Line) -> Bool {
+  if not line.is_finite() { return false }
+  here = centered(examples, FramedLine.of(line))
+  is_close_enough(newton_step(derivatives(examples, targets, here), here.frame))
+}
+
+// Takes steps until none gains anything, and returns the line after each.
+fn search(examples: [WeightedExample], targets: Targets, start: Line, limit: Int) -> List<Line>
+    fails Unfinished {
+  var lines = List<Line>(), here = FramedLine.of(start)
+  for _ in 0..=limit {
+    here = centered(examples, here)
+    change = next_change(examples, targets, here) else return lines
+    here.line += change
+    lines.push(here.to_raw())
+  }
+
+  fail :out_of_steps
+}
+
+// Backtracks along a Newton step, or else tilts the line, as a plain fit does.
+fn next_change(examples: [WeightedExample], targets: Targets, here: FramedLine) -> Line? {
+  found = derivatives(examples, targets, here)
+  step = newton_step(found, here.frame)
+  var fraction = 1.0
+  for _ in 0..max_halvings {
+    promised = fraction * step.decrement
+    if promised <= min_gain { break }
+
+    change = step.change * fraction
+    if gain(examples, targets, here, change) >= sufficient_share * promised { return change }
+    fraction /= 2.0
+  }
+
+  turn = downhill_turn(found)
+  if gain(examples, targets, here, turn) > min_gain { turn } else { none }
+}
+
+// Returns the same line, measured from the example that has the most curvature. From anywhere else,
+// the rounding of one heavy example's curvature could swamp that of all the light ones.
+fn centered(examples: [WeightedExample], here: FramedLine) -> FramedLine {
+  var low = F64.infinity(), high = -F64.infinity()
+  var origin = 0.0, most = -F64.infinity()
+  for example in examples {
+    low = min(low, example.score)
+    high = max(high, example.score)
+    log_curvature = F64(example.weight).ln() - here.at(example.score).abs()
+    if log_curvature > most {
+      origin = example.score
+      most = log_curvature
+    }
+  }
+
+  frame = Frame { origin, unit: if low == high { 1.0 } else { unit_for(high - low) } }
+  slope = here.line.slope * (frame.unit / here.frame.unit)
+  FramedLine { frame, line: Line { slope, intercept: here.at(origin) } }
+}
+
+// The best that can be done without the scores is to predict the mean target every time. Each
+// label's share is added up by itself, since one taken from a total of 10^12 would keep only four
+// digits.
+pub fn best_flat_line(counts: ClassCounts) -> Line {
+  claim result.is_finite()
+
+  Targets { positive, negative } = counts.targets()
+  (positives, negatives) = (F64(counts.positives), F64(counts.negatives))
+  yes = positives * positive.value() + negatives * negative.value()
+  no = positives * positive.complement() + negatives * negative.complement()
+  log_odds = (yes / no).ln()
+  if not log_odds.is_finite() { panic("the mean target is strictly between 0 and 1") }
+  Line { slope: 0.0, intercept: log_odds }
+}
