@@ -38,10 +38,28 @@ pub fn FramedLine.of(raw: Line) -> FramedLine {
   FramedLine { frame: Frame { origin: 0.0, unit: 1.0 }, line: raw }
 }
 
-// Rounds the line to one over raw scores.
+// Rounds the line to one over raw scores. At a huge offset the intercept is coarse, but each of the
+// next few slopes rounds it differently, so this takes the one that's truest at the origin.
 pub fn FramedLine.to_raw(self) -> Line {
-  slope = @line.slope / @frame.unit
+  nearest = @line.slope / @frame.unit
+  var best = @through_origin(nearest)
+  for i in 1..slopes_to_try {
+    other = @through_origin(nearest * (1.0 + F64(i) * F64.epsilon()))
+    if @miss_of(other) < @miss_of(best) { best = other }
+  }
+
+  best
+}
+
+// With this many, a weighted fit gives up at about the same offsets as a plain one.
+const slopes_to_try = 64
+
+fn FramedLine.through_origin(self, slope: F64) -> Line {
   Line { slope, intercept: slope.mul_add(-@frame.origin, @line.intercept) }
+}
+
+fn FramedLine.miss_of(self, raw: Line) -> F64 {
+  (raw.slope.mul_add(@frame.origin, raw.intercept) - @line.intercept).abs()
 }
 
 pub fn FramedLine.at(self, score: F64) -> F64 {

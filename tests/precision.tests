@@ -1,8 +1,8 @@
 // Checks both sides of `out_of_precision`: a fit that's given is within a tenth of a standard error
 // of the best one, and a set that leaves room for such a fit isn't refused.
-import calibration { Example, fit }
+import calibration { Example, WeightedExample, fit, fit_weighted }
 import random
-import ./plain { distance_from_best, examples_of }
+import ./plain { distance_from_best, examples_of, weighted, weighted_distance_from_best }
 
 // Overlapping scores with a spread near 1, around an offset of either sign.
 fn offset_set(edit rng: random.Rng, offset: F64) -> List<Example> {
@@ -90,4 +90,40 @@ test "an offset costs a fit no more than the rounding of its two parameters" (
   // A standard error of the log-odds is at least 2 / sqrt(size).
   rounding = F64.epsilon() * mapping.intercept.abs() * F64(examples.size).sqrt()
   expect distance_from_best(examples, mapping) <= 1e-6 + rounding
+}
+
+// Returns about this many cases, at three scores that are 1 apart.
+fn weighted_levels(edit rng: random.Rng, offset: F64, cases: Int) -> List<WeightedExample> {
+  var examples = List<WeightedExample>()
+  for level in 0..3 {
+    (score, positives) = (offset + F64(level), rng.between(1, cases / 3 - 1))
+    examples.append(weighted([(score, true, positives), (score, false, cases / 3 - positives)]))
+  }
+
+  examples
+}
+
+test "a weighted set gets its best fit at offsets below those that README.md gives" {
+  (cases, limit) = each((12, 1e15), (1000, 1e14), (1_000_000, 1e13), (1_000_000_000_000, 1e9))
+  var rng = random.new(cases)
+  for _ in 0..40 {
+    examples = weighted_levels(edit rng, limit * rng.float(), cases)
+    expect weighted_distance_from_best(examples, fit_weighted(examples).mapping) <= 0.1
+  }
+}
+
+test "10^12 cases with offsets of 1e10 to 1e13 get their best fit, or are refused" {
+  var rng = random.new(12), refused = 0
+  for _ in 0..100 {
+    examples = weighted_levels(edit rng, F64(10).pow(10.0 + 3.0 * rng.float()), 1_000_000_000_000)
+    found = fit_weighted(examples) catch :out_of_precision {
+      refused += 1
+      continue
+    }
+
+    expect weighted_distance_from_best(examples, found.mapping) <= 0.101
+  }
+
+  // These sets lie on both sides of the limit.
+  expect 25 <= refused <= 60
 }
