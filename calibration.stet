@@ -12,8 +12,9 @@ import ./loss { mean_loss }
 import ./newton { Point, is_near_minimum, minimize }
 import ./sigmoid { Line }
 import ./targets { count_classes }
+import ./weighted_loss
 import ./weighted_newton
-import ./weights { count_cases }
+import ./weights { cases_with, count_cases, is_verdict }
 
 pub type Count = targets.Count
 
@@ -138,6 +139,40 @@ pub fn fit(examples: [Example], max_steps: Size = 100) -> Fit fails FitError {
 // as its weight. The weights may add up to 10^12, and don't affect the time that's taken.
 pub fn fit_weighted(examples: [WeightedExample], max_steps: Size = 100) -> Fit
     fails WeightedFitError {
+  spec counted = examples.filter(e => e.weight > 0)
+
+  claim terminates
+  claim if fails refusal { is_verdict(examples, refusal) }
+  claim if succeeds {
+    is_verdict(examples, none)
+      and result.counts.positives == cases_with(examples, true)
+      and result.counts.negatives == cases_with(examples, false)
+      and result.targets == result.counts.targets()
+  }
+
+  claim if succeeds {
+    result.steps <= max_steps
+      and result.losses.size == result.steps + 1
+      and every i in 1..result.losses.size { result.losses[i] < result.losses[i - 1] }
+  }
+
+  claim if succeeds {
+    identical(result.loss, result.losses[result.steps])
+      and identical(
+        result.loss,
+        weighted_loss.mean_loss(counted, result.targets, result.mapping.line()),
+      )
+  }
+
+  claim if succeeds {
+    weighted_newton.is_near_minimum(counted, result.targets, result.mapping.line())
+  }
+
+  // The search gets all of the steps that the caller allows, and its reason for stopping is kept.
+  claim before weighted_newton.minimize(max_steps: limit) { limit == max_steps }
+  claim if fails :out_of_precision { weighted_newton.minimize failed :out_of_precision }
+  claim if fails :out_of_steps { weighted_newton.minimize failed :out_of_steps }
+
   counts = count_cases(examples)
   kept = examples.filter(e => e.weight > 0)
   start = weighted_newton.best_flat_line(counts)

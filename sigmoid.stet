@@ -102,6 +102,13 @@ pub fn Sigmoid.moved(self, old_rate: F64, new_rate: F64) -> Sigmoid fails MoveEr
     identical(result.slope, @slope) and result.intercept.is_finite()
   }
 
+  // The move is refused just when the sum, as it's rounded, is more than 0.01 off.
+  spec wanted = (new_rate / (1.0 - new_rate)).ln() - (old_rate / (1.0 - old_rate)).ln()
+  claim if 0.0 < old_rate < 1.0 and 0.0 < new_rate < 1.0 and old_rate != new_rate {
+    succeeds == ((@intercept + wanted - @intercept - wanted).abs() <= 0.01)
+      and if succeeds { identical(result.intercept, @intercept + wanted) }
+  }
+
   if not 0.0 < old_rate < 1.0 { fail :old_rate_out_of_range }
   if not 0.0 < new_rate < 1.0 { fail :new_rate_out_of_range }
   if old_rate == new_rate { return self }  // Adding 0 would change an intercept of -0.

@@ -26,6 +26,18 @@ pub fn minimize(
   start: Line,
   max_steps: Size,
 ) -> List<Point> fails Unfinished {
+  require start.is_finite()
+
+  claim if succeeds {
+    1 <= result.size <= max_steps + 1 and is_descent(examples, targets, result)
+  }
+
+  claim if succeeds {
+    is_near_minimum(examples, targets, result[result.size - 1].line)
+  }
+
+  claim if fails :out_of_precision { is_best returned false }
+
   lines = search(examples, targets, start, max_steps + max_unseen_steps)
   best = lines.last() else start
   if not is_best(examples, targets, best) { fail :out_of_precision }
@@ -38,6 +50,9 @@ pub fn minimize(
   }
 
   for line in lines {
+    invariant path.size >= 1 and is_descent(examples, targets, path)
+    invariant end.loss < path[path.size - 1].loss
+
     if not line.is_finite() { continue }
     loss = mean_loss(examples, targets, line)
     if end.loss < loss < path[path.size - 1].loss { path.push(Point { line, loss }) }
@@ -48,8 +63,23 @@ pub fn minimize(
   path
 }
 
+// Each point has a finite line and that line's true loss, which is lower than the one before.
+pub spec fn is_descent(examples: [WeightedExample], targets: Targets, path: [Point]) -> Bool {
+  (every point in path {
+    point.line.is_finite() and identical(point.loss, mean_loss(examples, targets, point.line))
+  }) and every i in 1..path.size { path[i].loss < path[i - 1].loss }
+}
+
+// Newton's estimate puts the minimum within a tenth of a standard error.
+pub spec fn is_near_minimum(examples: [WeightedExample], targets: Targets, line: Line) -> Bool {
+  here = centered(examples, FramedLine.of(line))
+  newton_step(derivatives(examples, targets, here), here.frame).decrement <= 0.1 * 0.1
+}
+
 // Judges a line as it will be returned, which rounding may have taken away from the minimum.
 fn is_best(examples: [WeightedExample], targets: Targets, line: Line) -> Bool {
+  claim result == (line.is_finite() and is_near_minimum(examples, targets, line))
+
   if not line.is_finite() { return false }
   here = centered(examples, FramedLine.of(line))
   is_close_enough(newton_step(derivatives(examples, targets, here), here.frame))
