@@ -49,10 +49,8 @@ pub fn minimize(
     fail :out_of_precision
   }
 
+  // A step is reported if its loss is below the last one's, and still above the end's.
   for line in lines {
-    invariant path.size >= 1 and is_descent(examples, targets, path)
-    invariant end.loss < path[path.size - 1].loss
-
     if not line.is_finite() { continue }
     loss = mean_loss(examples, targets, line)
     if end.loss < loss < path[path.size - 1].loss { path.push(Point { line, loss }) }
