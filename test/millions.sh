@@ -4,3 +4,5 @@ set -e
 mkdir -p tmp
 stet build tests/millions/main.stet -o tmp/millions
 tmp/millions
+stet build tests/weighted_million/main.stet -o tmp/weighted_million
+tmp/weighted_million
