@@ -51,6 +51,6 @@ pub fn ClassCounts.targets(self) -> Targets {
 pub fn Fraction.value(self) -> F64 { F64(@numerator) / F64(@denominator) }
 
 // Returns 1 minus the fraction. For a target, this too is the nearest F64.
-pub fn Fraction.complement(self) -> F64 {
+internal fn Fraction.complement(self) -> F64 {
   (F64(@denominator) - F64(@numerator)) / F64(@denominator)
 }

@@ -45,6 +45,7 @@ pub fn minimize(
   var path: List<Point> = [Point { line: start, loss: mean_loss(examples, targets, start) }]
   end = Point { line: best, loss: mean_loss(examples, targets, best) }
   if not end.loss < path[0].loss {
+    // No step can be reported, so the starting line has to do.
     if is_best(examples, targets, start) { return path }
     fail :out_of_precision
   }

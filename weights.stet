@@ -36,8 +36,9 @@ pub spec fn cases_with(examples: [WeightedExample], label: Bool) -> Int {
   examples.sum(e => if e.is_positive == label { e.weight } else { 0 })
 }
 
-// Whether this is the first refusal that applies to a set, or else the set has earned none. The
-// limit is written out, so that a change to the code's constant doesn't change the rule with it.
+// Whether a fit may end this way: with the first refusal that applies to the set, or, if none does,
+// with whatever the search finds. The limit is written out, so that a change to the code's constant
+// doesn't change the rule with it.
 pub spec fn is_verdict(examples: [WeightedExample], refusal: WeightedFitError?) -> Bool {
   (positives, negatives) = (cases_with(examples, true), cases_with(examples, false))
   if not examples.all(e => e.weight >= 0) {
