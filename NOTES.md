@@ -28,7 +28,7 @@ None.
 - At huge offsets, a fit may give up even where a good enough slope and intercept exist.
 - The fit starts from the flat mapping that predicts the mean target. So if all scores are equal, that
   mapping is returned, after 0 steps.
-- The fit stops when neither a Newton step, nor turning the line by a tenth of a standard error,
+- A plain fit stops when neither a Newton step, nor turning the line by a tenth of a standard error,
   lowers the loss by an amount that an F64 can show. It counts as the best one if Newton's estimate
   then puts the minimum within a tenth of a standard error, and otherwise it fails with
   `out_of_precision`.
@@ -47,6 +47,10 @@ None.
 - The refusal is the first of these that applies: a negative weight; a score that isn't finite, with a
   weight above 0; a total above 10^12, however large; no positives; no negatives; too few steps or too
   little precision. A weight or a score that's named is the first such one.
+- A weighted fit goes on until no step gains over 1e-16 in the summed loss. Steps too small for the mean
+  loss to show aren't in `steps` or `losses`, and up to 100 of them are allowed beyond `max_steps`.
+- A weighted fit is then rounded to an F64 slope and intercept, and judged by Newton's estimate as a plain
+  one is. If its best slope is past the largest F64, it fails with `out_of_precision`, however slightly.
 
 ### Base rates
 - Moving a mapping keeps its slope, and adds ln(new / (1 - new)) - ln(old / (1 - old)) to its
