@@ -1,7 +1,11 @@
 # Notes
 
 ## Open questions about the spec
-None.
+- **Should a fit be refused when rounding spoils it?** The ticket on decimal places asks for the usual
+  fit, rounded, and lists no refusal for having too few. But rule 6 promises the best fit, and a slope of
+  0.0007 is 0 to two places, so that mapping would ignore the score. Rule 6 is kept: such a fit is refused
+  with `too_few_places`. "Best" is measured in standard errors, so a million cases usually need 4 places,
+  and 10^12 need 7. If you'd rather have the rounded mapping whatever it costs, rule 6 needs an exception.
 
 ## Rules that must always hold
 1. Every example is counted once, in its own class, and a set that lacks either class is refused.
@@ -18,6 +22,8 @@ None.
 8. A moved mapping keeps its slope exactly, has a finite intercept, and never swaps two scores against
    that slope.
 9. Programs that use the package today need no change, and get the same answers as fast.
+10. If I write a rounded fit's two parameters out with the number of places that I asked for, and restore
+    a mapping from that text, I get exactly the mapping that the fit gave me.
 
 ## Other rules
 - If higher scores go with the negative label, the slope is negative and the mapping falls. Such a set
@@ -60,3 +66,15 @@ None.
 - A rate that isn't strictly between 0 and 1 is refused, saying which it was, the old one first.
 - A move is refused for lack of precision if the new intercept would miss its true value by more than
   0.01.
+
+### Decimal places
+- A plain or a weighted fit can be asked for 0 to 12 places. Its slope and intercept are the usual fit's,
+  each rounded to the nearest such decimal, and held as the F64 nearest to that. Zero is never -0.
+- A tie goes away from zero. It's judged by the F64's exact value, so 0.125 is a tie at two places, and
+  2.675, which is held as a little less, isn't.
+- `loss` is the rounded mapping's, by rule 3. Rounding isn't a step, so `steps` and `losses` are the usual
+  fit's, and `loss` may differ from the last of `losses`.
+- A rounded mapping counts as the best one if Newton's estimate still puts the minimum within a tenth of
+  a standard error, and rounding added at most 0.005 to the summed loss, which is what that distance costs.
+- The refusal is the first of these that applies: places outside 0 to 12; any refusal of the usual fit;
+  too few places to hold the best fit.
