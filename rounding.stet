@@ -1,0 +1,16 @@
+// Rounds a fit's parameters to a number of decimal places.
+import ./sigmoid { Line }
+
+pub type Places = Int where 0 <= it <= 12
+
+pub fn rounded_line(line: Line, places: Places) -> Line {
+  Line { slope: rounded(line.slope, places), intercept: rounded(line.intercept, places) }
+}
+
+// Returns the F64 that's nearest to the nearest decimal, with a tie going away from zero. It goes
+// through text because that's exact. `round_to` rounds a product first, which can make a false tie,
+// change a large number's last digit or overflow.
+fn rounded(value: F64, places: Places) -> F64 {
+  nearest = value.to_fixed(places).to_float() else panic("a finite number's text can be read")
+  if nearest == 0.0 { 0.0 } else { nearest }  // This turns -0 into 0.
+}
