@@ -9,7 +9,8 @@ pub module
 must only panic explicitly
 
 import ./loss { mean_loss }
-import ./newton { Point, is_near_minimum, minimize }
+import ./newton { Point, is_best, is_near_minimum, max_loss_added, minimize }
+import ./rounding { Places, rounded_line }
 import ./sigmoid { Line }
 import ./targets { count_classes }
 import ./weighted_loss
@@ -28,6 +29,7 @@ pub type Sigmoid = sigmoid.Sigmoid
 pub type ParameterNotFinite = sigmoid.ParameterNotFinite
 pub type ScoreIsNan = sigmoid.ScoreIsNan
 pub type MoveError = sigmoid.MoveError
+pub type PlacesError = rounding.PlacesError
 
 pub data Fit {
   // Holds the fitted slope and intercept, and maps new scores to probabilities.
@@ -36,7 +38,7 @@ pub data Fit {
   loss: F64,
   // The number of Newton steps that were accepted.
   steps: Size,
-  // The loss at the start, and after each step.
+  // The loss at the start, and after each step. Rounding to a number of places isn't a step.
   losses: List<F64>,
   counts: ClassCounts,
   targets: Targets,
@@ -184,6 +186,27 @@ pub fn fit_weighted(examples: [WeightedExample], max_steps: Size = 100) -> Fit
   }
 
   fit_from(path, counts)
+}
+
+// Returns what `fit` does, with the slope and the intercept rounded to 0 to 12 decimal places. It
+// fails if that leaves a mapping that's no longer the best one.
+pub fn fit_rounded(examples: [Example], places: Int, max_steps: Size = 100) -> Fit
+    fails PlacesError | FitError {
+  wanted = Places.of(places) else fail PlacesError.places_out_of_range
+  usual = fit(examples, max_steps)
+  line = rounded_line(usual.mapping.line(), wanted)
+  if not is_best(examples, usual.targets, line) { fail PlacesError.too_few_places }
+  usual.rounded_to(line, mean_loss(examples, usual.targets, line))
+}
+
+// Replaces the mapping with its rounded line, unless that costs too much. Newton's estimate isn't
+// enough here: if the slope rounds to 0, one far score's curvature can hide all that was lost.
+fn Fit.rounded_to(take self, line: Line, loss: F64) -> Fit fails PlacesError {
+  proved require line.is_finite()
+
+  added = (loss - @loss) * F64(@counts.positives + @counts.negatives)
+  if not added <= max_loss_added { fail :too_few_places }
+  Fit { ..self, mapping: line.to_sigmoid(), loss }
 }
 
 fn fit_from(path: [Point], counts: ClassCounts) -> Fit {

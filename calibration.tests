@@ -53,6 +53,8 @@ test "a failure says what's wrong" {
   expect "{MoveError.old_rate_out_of_range}" == "the old base rate isn't strictly between 0 and 1"
   expect "{MoveError.new_rate_out_of_range}" == "the new base rate isn't strictly between 0 and 1"
   expect "{MoveError.out_of_precision}".contains("intercept is too large")
+  expect "{PlacesError.places_out_of_range}" == "the number of places isn't from 0 to 12"
+  expect "{PlacesError.too_few_places}".contains("too few places")
 }
 
 test "max_steps allows exactly that many steps, and doesn't change the fit" {
@@ -76,4 +78,15 @@ test "the starting point is finite, whatever the counts" (counts: ClassCounts) {
 test "the starting point is finite at the largest and most lopsided counts" {
   counts = ClassCounts { positives: each(1, 1 << 48), negatives: each(1, 1 << 48) }
   expect best_flat_line(counts).is_finite()
+}
+
+// The best slope is about 0.3, which is over a standard error from 0.
+test "a far score doesn't hide that rounding has lost the slope" {
+  negatives = List.filled(19, -1.0) + List.filled(8, 1.0)
+  examples = examples_of(negatives, List.filled(2003, -1.0) + List.filled(2003, 1.0) + [1e4])
+  usual = fit(examples)
+  flat = rounded_line(usual.mapping.line(), 0)
+  expect usual.mapping.slope > 0.25 and flat.slope == 0.0
+  expect is_best(examples, usual.targets, flat)  // Newton's estimate is fooled.
+  expect fit_rounded(examples, 0) fails :too_few_places
 }

@@ -14,6 +14,9 @@ pub const max_halvings = 1075
 const tolerance = 0.1
 const max_decrement = tolerance * tolerance
 
+// What being that far from the minimum adds to the summed loss.
+pub const max_loss_added = max_decrement / 2.0
+
 pub data Point { line: Line, loss: F64 }
 
 pub type Unfinished = out_of_steps | out_of_precision
@@ -75,6 +78,12 @@ spec fn is_true_point(examples: [Example], targets: Targets, point: Point) -> Bo
 pub spec fn is_near_minimum(examples: [Example], targets: Targets, line: Line) -> Bool {
   frame = score_range(examples).frame_for(line)
   newton_step(derivatives(examples, targets, line, frame), frame).decrement <= 0.1 * 0.1
+}
+
+// Judges a line that the search didn't end at, by the same estimate.
+pub fn is_best(examples: [Example], targets: Targets, line: Line) -> Bool {
+  frame = score_range(examples).frame_for(line)
+  is_close_enough(newton_step(derivatives(examples, targets, line, frame), frame))
 }
 
 // Judges a line from which no step lowers the loss.

@@ -3,6 +3,18 @@ import ./sigmoid { Line }
 
 pub type Places = Int where 0 <= it <= 12
 
+pub type PlacesError = places_out_of_range | too_few_places
+
+PlacesError is Shown {
+  fn text(self) -> Text {
+    match self {
+      :places_out_of_range => "the number of places isn't from 0 to 12"
+      :too_few_places =>
+        "that's too few places to hold the best fit: ask for more, or shift or rescale the scores"
+    }
+  }
+}
+
 pub fn rounded_line(line: Line, places: Places) -> Line {
   Line { slope: rounded(line.slope, places), intercept: rounded(line.intercept, places) }
 }
