@@ -199,6 +199,17 @@ pub fn fit_rounded(examples: [Example], places: Int, max_steps: Size = 100) -> F
   usual.rounded_to(line, mean_loss(examples, usual.targets, line))
 }
 
+// Returns what `fit_weighted` does, rounded as by `fit_rounded`.
+pub fn fit_weighted_rounded(examples: [WeightedExample], places: Int, max_steps: Size = 100) -> Fit
+    fails PlacesError | WeightedFitError {
+  wanted = Places.of(places) else fail PlacesError.places_out_of_range
+  usual = fit_weighted(examples, max_steps)
+  line = rounded_line(usual.mapping.line(), wanted)
+  kept = examples.filter(e => e.weight > 0)
+  if not weighted_newton.is_best(kept, usual.targets, line) { fail PlacesError.too_few_places }
+  usual.rounded_to(line, weighted_loss.mean_loss(kept, usual.targets, line))
+}
+
 // Replaces the mapping with its rounded line, unless that costs too much. Newton's estimate isn't
 // enough here: if the slope rounds to 0, one far score's curvature can hide all that was lost.
 fn Fit.rounded_to(take self, line: Line, loss: F64) -> Fit fails PlacesError {

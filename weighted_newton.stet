@@ -76,7 +76,7 @@ pub spec fn is_near_minimum(examples: [WeightedExample], targets: Targets, line:
 }
 
 // Judges a line as it will be returned, which rounding may have taken away from the minimum.
-fn is_best(examples: [WeightedExample], targets: Targets, line: Line) -> Bool {
+pub fn is_best(examples: [WeightedExample], targets: Targets, line: Line) -> Bool {
   claim result == (line.is_finite() and is_near_minimum(examples, targets, line))
 
   if not line.is_finite() { return false }

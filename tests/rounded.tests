@@ -1,6 +1,11 @@
 // Checks, through the public interface alone, fits to a number of decimal places.
-import calibration { Example, Sigmoid, fit, fit_rounded }
-import ./plain { examples_of }
+import calibration {
+  ClassCounts, Example, Fraction, Sigmoid, fit, fit_rounded, fit_weighted, fit_weighted_rounded,
+}
+import ./plain { examples_of, weighted }
+
+const yes = true
+const no = false
 
 fn pair() -> List<Example> { examples_of([-1.0], [1.0]) }
 
@@ -79,4 +84,72 @@ test "a slope may round to 0 if the scores say next to nothing" {
   examples = examples_of([-1.0, 1.0], [-1.0, 0.99])
   expect fit(examples).mapping.slope < 0.0
   expect has_parameters(fit_rounded(examples, 1).mapping, 0.0, 0.0)
+}
+
+test "a rounded weighted fit keeps its counts, and moving it doesn't round" {
+  examples = weighted([(0.0, yes, 2), (0.0, no, 900), (1.0, yes, 10), (1.0, no, 250)])
+    + weighted([(2.0, yes, 28), (2.0, no, 50)])
+  found = fit_weighted_rounded(examples, 4)
+  expect has_parameters(found.mapping, 2.6005, -5.8173)
+  expect found.counts == ClassCounts { positives: 40, negatives: 1200 }
+  expect found.targets.positive == Fraction { numerator: 41, denominator: 42 }
+  expect found.targets.negative == Fraction { numerator: 1, denominator: 1202 }
+  expect found.base_rate() == 40.0 / 1240.0
+  expect found.mapping.probability(2.0).is_near(0.350623, 1e-6)
+
+  moved = found.mapping.moved(found.base_rate(), 0.01)
+  expect moved.slope == 2.6005 and moved.intercept.is_near(-7.011222, 1e-6)
+}
+
+test "a negative slope is rounded" {
+  mapping = fit_weighted_rounded(weighted([(-1.0, yes, 3), (1.0, no, 3)]), 3).mapping
+  expect has_parameters(mapping, -1.386, 0.0)
+  expect mapping.probability(1.0).is_near(0.200047, 1e-6)
+}
+
+test "no places give whole numbers, and an example of weight 0 is still left out" {
+  examples = weighted([(-1.0, no, 6), (1.0, yes, 6)])
+  padding = weighted(List.filled(each(0, 1), (F64.nan(), yes, 0)))
+  found = fit_weighted_rounded(padding + examples, 0)
+  expect has_parameters(found.mapping, 2.0, 0.0)
+  expect found.mapping.probability(1.0).is_near(0.880797, 1e-6)
+  expect found.loss.is_near(F64(-2).exp().log1p() + 2.0 / 8.0, 1e-14)
+  expect found.losses == fit_weighted(examples).losses
+}
+
+test "a rounded weighted fit is refused for its places, and then for the usual reasons" {
+  bad = weighted([(F64.nan(), yes, 1), (0.0, no, -1)])
+  expect fit_weighted_rounded(bad, each(13, -1)) fails :places_out_of_range
+  expect fit_weighted_rounded(bad, 0) fails :negative_weight(1)
+  expect fit_weighted_rounded(bad[..1], 0) fails :score_not_finite(0)
+  expect fit_weighted_rounded(weighted([(0.0, no, 1 << 40)]), 0) fails :total_too_large
+  expect fit_weighted_rounded(weighted([(0.0, no, 1)]), 0) fails :no_positives
+  expect fit_weighted_rounded(weighted([(0.0, yes, 1)]), 0) fails :no_negatives
+
+  (apart, close) = (weighted([(1000.0, yes, 1)]), weighted([(5e-324, yes, 1)]))
+  zero = weighted([(0.0, no, 1)])
+  expect fit_weighted_rounded(zero + apart, 0, max_steps: 0) fails :out_of_steps
+  expect fit_weighted_rounded(zero + close, 0) fails :out_of_precision
+  expect fit_weighted_rounded(zero + apart, 0) fails :too_few_places
+}
+
+// The best slope is ln(8) / score, and a slope of 2 is 0.093 and then 0.108 standard errors off.
+test "rounding may cost a tenth of a standard error, and no more" {
+  (near, far) = (1.0, 0.994)
+  expect fit_weighted_rounded(weighted([(-near, no, 7), (near, yes, 7)]), 0).mapping.slope == 2.0
+  expect fit_weighted_rounded(weighted([(-far, no, 7), (far, yes, 7)]), 0) fails :too_few_places
+}
+
+// The best slope is ln(12), the intercept is -ln(6), and their standard errors are about 4e-6.
+test "10^12 cases need more places" {
+  billion = 1_000_000_000
+  examples = weighted([(0.0, no, 600 * billion), (0.0, yes, 100 * billion)])
+    + weighted([(1.0, no, 100 * billion), (1.0, yes, 200 * billion)])
+  expect fit_weighted_rounded(examples, each(0..=5)) fails :too_few_places
+  expect has_parameters(fit_weighted_rounded(examples, 7).mapping, 2.4849066, -1.7917595)
+}
+
+test "a far score doesn't hide that rounding has lost a weighted fit's slope" {
+  examples = weighted([(-1.0, no, 19), (1.0, no, 8), (-1.0, yes, 2003), (1.0, yes, 2003)])
+  expect fit_weighted_rounded(examples + weighted([(1e4, yes, 1)]), 0) fails :too_few_places
 }
