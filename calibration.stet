@@ -192,6 +192,27 @@ pub fn fit_weighted(examples: [WeightedExample], max_steps: Size = 100) -> Fit
 // fails if that leaves a mapping that's no longer the best one.
 pub fn fit_rounded(examples: [Example], places: Int, max_steps: Size = 100) -> Fit
     fails PlacesError | FitError {
+  claim terminates
+  claim (fails :places_out_of_range) == not 0 <= places <= 12
+  claim if 0 <= places <= 12 and fit(examples, max_steps) fails refusal {
+    fails FitError(same) and same == refusal
+  }
+
+  claim if 0 <= places <= 12 and fit(examples, max_steps) returns usual {
+    line = rounded_line(usual.mapping.line(), places)
+    loss = mean_loss(examples, usual.targets, line)
+    if is_near_minimum(examples, usual.targets, line) and is_as_good(loss, usual) {
+      succeeds and identical(result, Fit { ..usual, mapping: line.to_sigmoid(), loss })
+    } else {
+      fails :too_few_places
+    }
+  }
+
+  claim if succeeds {
+    identical(result.loss, mean_loss(examples, result.targets, result.mapping.line()))
+      and is_near_minimum(examples, result.targets, result.mapping.line())
+  }
+
   wanted = Places.of(places) else fail PlacesError.places_out_of_range
   usual = fit(examples, max_steps)
   line = rounded_line(usual.mapping.line(), wanted)
@@ -202,12 +223,41 @@ pub fn fit_rounded(examples: [Example], places: Int, max_steps: Size = 100) -> F
 // Returns what `fit_weighted` does, rounded as by `fit_rounded`.
 pub fn fit_weighted_rounded(examples: [WeightedExample], places: Int, max_steps: Size = 100) -> Fit
     fails PlacesError | WeightedFitError {
+  spec counted = examples.filter(e => e.weight > 0)
+
+  claim terminates
+  claim (fails :places_out_of_range) == not 0 <= places <= 12
+  claim if 0 <= places <= 12 and fit_weighted(examples, max_steps) fails refusal {
+    fails WeightedFitError(same) and same == refusal
+  }
+
+  claim if 0 <= places <= 12 and fit_weighted(examples, max_steps) returns usual {
+    line = rounded_line(usual.mapping.line(), places)
+    loss = weighted_loss.mean_loss(counted, usual.targets, line)
+    if weighted_newton.is_near_minimum(counted, usual.targets, line) and is_as_good(loss, usual) {
+      succeeds and identical(result, Fit { ..usual, mapping: line.to_sigmoid(), loss })
+    } else {
+      fails :too_few_places
+    }
+  }
+
+  claim if succeeds {
+    identical(result.loss, weighted_loss.mean_loss(counted, result.targets, result.mapping.line()))
+      and weighted_newton.is_near_minimum(counted, result.targets, result.mapping.line())
+  }
+
   wanted = Places.of(places) else fail PlacesError.places_out_of_range
   usual = fit_weighted(examples, max_steps)
   line = rounded_line(usual.mapping.line(), wanted)
   kept = examples.filter(e => e.weight > 0)
   if not weighted_newton.is_best(kept, usual.targets, line) { fail PlacesError.too_few_places }
   usual.rounded_to(line, weighted_loss.mean_loss(kept, usual.targets, line))
+}
+
+// This mean loss is within a tenth of a standard error's worth of the usual fit's. The numbers are
+// written out, so that a change to the code's constants doesn't change the rule with them.
+spec fn is_as_good(loss: F64, usual: Fit) -> Bool {
+  (loss - usual.loss) * F64(usual.counts.positives + usual.counts.negatives) <= 0.1 * 0.1 / 2.0
 }
 
 // Replaces the mapping with its rounded line, unless that costs too much. Newton's estimate isn't

@@ -82,6 +82,8 @@ pub spec fn is_near_minimum(examples: [Example], targets: Targets, line: Line) -
 
 // Judges a line that the search didn't end at, by the same estimate.
 pub fn is_best(examples: [Example], targets: Targets, line: Line) -> Bool {
+  claim result == is_near_minimum(examples, targets, line)
+
   frame = score_range(examples).frame_for(line)
   is_close_enough(newton_step(derivatives(examples, targets, line, frame), frame))
 }

@@ -1,5 +1,7 @@
 // This file is only here for its proofs, and the package's users can't import it.
-import ./calibration { Example, WeightedExample, fit, fit_weighted }
+import ./calibration {
+  Example, WeightedExample, fit, fit_rounded, fit_weighted, fit_weighted_rounded,
+}
 import ./logistic { logistic_rises }
 import ./sigmoid { Sigmoid, follows_slope }
 import ./weights { cases_with }
@@ -89,4 +91,21 @@ pub proof fn weighted_default_is_100_steps(examples: [WeightedExample]) {
   }
 
   claim if fit_weighted(examples) returns found { found.steps <= 100 }
+}
+
+pub proof fn rounded_defaults_are_100_steps(
+  plain: [Example],
+  weighted: [WeightedExample],
+  places: Int,
+) {
+  claim if fit_rounded(plain, places, max_steps: 100) returns expected {
+    identical(fit_rounded(plain, places), expected)
+  }
+
+  claim if fit_weighted_rounded(weighted, places, max_steps: 100) returns expected {
+    identical(fit_weighted_rounded(weighted, places), expected)
+  }
+
+  claim if fit_rounded(plain, places) returns found { found.steps <= 100 }
+  claim if fit_weighted_rounded(weighted, places) returns found { found.steps <= 100 }
 }

@@ -23,6 +23,8 @@ pub fn rounded_line(line: Line, places: Places) -> Line {
 // through text because that's exact. `round_to` rounds a product first, which can make a false tie,
 // change a large number's last digit or overflow.
 fn rounded(value: F64, places: Places) -> F64 {
+  claim result.is_finite() and not identical(result, -0.0)
+
   nearest = value.to_fixed(places).to_float() else panic("a finite number's text can be read")
   if nearest == 0.0 { 0.0 } else { nearest }  // This turns -0 into 0.
 }
