@@ -15,6 +15,12 @@ fn main() -> u8 {
 
   examples[1].weight -= 1
   examples.push(WeightedExample { score: 1e14, is_positive: true, weight: 1 })
+  rounded = calibration.fit_weighted_rounded(examples, 6).mapping
+  if rounded.slope != 1.5 or rounded.intercept != -2.0 {
+    Log.line("6 places gave {rounded.slope} and {rounded.intercept}, not 1.5 and -2")
+    return 1
+  }
+
   fit = calibration.fit_weighted(examples)
   (slope, intercept) = (fit.mapping.slope, fit.mapping.intercept)
 
