@@ -37,3 +37,36 @@ Both have since been fixed.
 
 One more named gap went with the second bug. Each probability had its own rounding, which was 0.015
 at an offset of 1e15.
+
+## 2027-01-07: second review, after weights, moves and decimal places
+I found no bug. I ran the package through a caller of my own, and compared it with a solver of over
+100 digits.
+- About 22,000 sets of up to 10^12 cases were fitted with weights, a third of them also written out in
+  full, and then to every number of places. They had ties, separated and lopsided classes, sentinels,
+  offsets up to 1e15, neighboring floats and the largest floats. The fits and their losses were right,
+  and in the half where I checked it, so were the rounding and the trip through text. 25 weighted sets
+  were refused with `out_of_precision`, all among those with huge offsets or nearly equal scores.
+- I also tried about 400 plain sets of up to a few million, with offsets and far scores, tens of
+  thousands of moves and probabilities, each refusal of a weighted set, the edges of `max_steps`, and
+  README.md's examples.
+- Twelve shapes of a million examples took at most 8 seconds each. Nothing panicked.
+
+### For the owner to decide
+NOTES.md now has a rule for each of the first review's questions, so they aren't repeated.
+- **Rounded fits have a refusal that the ticket doesn't list.** This is NOTES.md's open question, and
+  ordinary sets meet it. The ticket's (-1, no), (1, yes) fails with `too_few_places` at 0 places, where
+  the ticket's rule gives a slope of 1. So a program with a fixed column can start to fail as its data
+  grows: with scores from 300 to 850, 5 places held all of 100 sets of a thousand cases, but only 14 of
+  100 sets of a million. Should it be refused, or rounded whatever that costs?
+- **More places can be refused where fewer were accepted.** Take 40 positives and 60 negatives at score
+  2, and 60 and 40 at score 3. That's fitted to 1 place, refused at 2, and fitted from 3 on. Each answer
+  follows the rule, but the error says to ask for more. Is that acceptable?
+- **With far scores, a rounded fit that's good enough can be refused.** Take 900 negatives and 100
+  positives at -1, 100 and 500 at 1, and one positive at 1,000,000. It's refused at 5 places, though
+  that's 0.089 standard errors from the best, and the limit is 0.1. The worst that I saw was 0.01. The
+  caller is told, and more places help. Is that enough?
+- **A small `max_steps` doesn't save a weighted fit any time.** With `max_steps: 0`, a million separated
+  examples run the whole search, for about 6 seconds, and then fail with `out_of_steps`. A plain fit
+  fails in 0.4. NOTES.md allows 100 steps beyond the limit. Should the limit bound the work too?
+- **A move gives no warning if the set wasn't sampled by label alone,** as README.md says. The package
+  can't tell, since a move sees only two rates. Is that warning enough?
