@@ -70,3 +70,41 @@ NOTES.md now has a rule for each of the first review's questions, so they aren't
   fails in 0.4. NOTES.md allows 100 steps beyond the limit. Should the limit bound the work too?
 - **A move gives no warning if the set wasn't sampled by label alone,** as README.md says. The package
   can't tell, since a move sees only two rates. Is that warning enough?
+
+## 2027-01-07: third review, searching for the worst sets
+I found one bug, which is rare and gives no wrong answer. The earlier reviews drew their sets at random,
+so I mostly searched instead, changing a set a little at a time toward the most steps or the worst fit.
+My caller was another project, which added the package with `stet add`.
+- The search for a wrong fit compared about 170,000 plain, weighted and rounded sets with a 90-digit
+  solver. No usual fit was over 0.00001 standard errors from the best, and no rounded one was over the
+  limit of 0.1 by more than 1e-8. The search for many steps got a plain fit of up to 300,000 cases to 22.
+- I tried eight kinds of awkward score, such as likelihood ratios, saturated probabilities, heavy tails,
+  mostly zeros, and timestamps with 0 for a missing one. All 2,000 fits were right, whether the set was
+  sorted, reversed, negated or had its labels swapped. A million of each kind took at most 2.1 seconds.
+- 3,000 plain sets get exactly the answers that they did before weights were added, and a million
+  examples take as long (NOTES.md's rule 9). A development build gives the same answers too.
+- In about 20,000 sets with offsets, refusals started about where README.md says. They're commoner if the
+  offset is a power of two: for a million weighted cases near 1e13, 133 of 200 against 8 of 200.
+- `stet release` passes. A caller can compare mappings with `==`, and tell the kinds of failure apart.
+  The smallest and largest Int for `places`, and the largest `max_steps`, are handled. Nothing panicked.
+
+### Bugs
+1. **A weighted fit can take ten times its usual steps, and so be refused, or run for minutes.**
+   - Input: `fit_weighted` of these four, written (score, label, weight): (0, no, 430,000,000,000),
+     (15, no, 210,000,000,000), (35,000, yes, 130) and (1,500,000, yes, 5,900,000).
+   - Right answer: a slope of 0.00068970441 and an intercept of -23.430152, by the 90-digit solver. The set
+     is separated, which is the case that SPEC.md is about, and its total is within the limit. With 100 or
+     200 in place of the 130, it's fitted in 39 or 25 steps.
+   - It failed with `out_of_steps`, as did `fit_weighted_rounded` to 12 places. It needs `max_steps: 284`,
+     and then it's right. proved.stet says that no known set needs 100.
+   - Now split each of the two negative examples into 500,000 of equal weight. README.md says that a
+     million examples take about eight seconds if they stand for 10^12 separated cases, and with 100 or
+     200 in place of the 130, these take 10 or 7. With 130, **it ran for 92 seconds and then failed** with
+     `out_of_steps`. With `max_steps: 1000`, it got the right answer in 138 seconds.
+   - It's rare, and I found it by searching. With each number changed at random by up to 1%, 37 of 2,000
+     sets were still refused, and by up to 10%, 4 were. None of 45 million random sets was refused. Nor was
+     any of 400,000 of this shape with one-digit numbers, though one took exactly 100 steps. Every
+     refused set had over 4e11 cases.
+
+### For the owner to decide
+Nothing new. The second review's questions are still open.
