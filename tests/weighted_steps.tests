@@ -1,0 +1,72 @@
+// Checks, through the public interface alone, how many steps a weighted fit takes.
+import calibration { ClassCounts, Sigmoid, WeightedExample, fit_weighted, fit_weighted_rounded }
+import ./plain { weighted, weighted_distance_from_best }
+
+const yes = true
+const no = false
+const billion = 1_000_000_000
+
+// The loss has a narrow valley where the light example is at even odds, and long steps cross it.
+fn valley(light: Int) -> List<WeightedExample> {
+  weighted([(0.0, no, 430 * billion), (15.0, no, 210 * billion)])
+    + weighted([(35_000.0, yes, light), (1_500_000.0, yes, 5_900_000)])
+}
+
+fn expect_line(mapping: Sigmoid, slope: F64, intercept: F64) {
+  expect (mapping.slope / slope).is_near(1.0, 1e-6)
+  expect (mapping.intercept / intercept).is_near(1.0, 1e-6)
+}
+
+test "a separated set whose loss has a narrow valley is fitted" {
+  (light, slope, intercept, at_light) =
+    each((130, 0.00068970441, -23.4301517, 0.670291), (131, 0.00069003049, -23.4301534, 0.672808))
+  found = fit_weighted(valley(light))
+  expect_line(found.mapping, slope, intercept)
+  expect found.counts == ClassCounts { positives: 5_900_000 + light, negatives: 640 * billion }
+  expect found.mapping.probability(35_000.0).is_near(at_light, 1e-6)
+}
+
+test "the valley is fitted with its labels swapped" {
+  swapped = valley(130).map(e => WeightedExample { ..e, is_positive: not e.is_positive })
+  mapping = fit_weighted(swapped).mapping
+  expect_line(mapping, -0.00068970441, 23.4301517)
+  expect mapping.probability(35_000.0).is_near(0.329709, 1e-6)
+}
+
+test "the valley is fitted with its scores shifted and rescaled" {
+  examples = weighted([(5.0, no, 430 * billion), (5.015, no, 210 * billion)])
+    + weighted([(40.0, yes, 130), (1505.0, yes, 5_900_000)])
+  expect_line(fit_weighted(examples).mapping, 0.68970441, -26.8786737)
+}
+
+test "the valley is fitted to a number of places" {
+  mapping = fit_weighted_rounded(valley(130), 8).mapping
+  expect mapping.slope == 0.00068970 and mapping.intercept == -23.43015166
+  expect_line(fit_weighted_rounded(valley(130), 12).mapping, 0.00068970441, -23.4301517)
+}
+
+test "one case more or less doesn't make the valley slow" {
+  expect fit_weighted(valley(each(100..=200))).steps <= 35
+}
+
+// Here it's whole Newton steps that cross the valley, each landing just below the one before.
+test "a set whose Newton steps almost go round in a circle is fitted" {
+  examples = weighted([
+    (-916447739177291300.0, no, 35),
+    (-3497750276.9827924, no, 14757),
+    (-12060070.465804767, no, 1845191800),
+    (-3621.300431145977, no, 3513),
+    (0.0, no, 62894815362),
+    (0.0005502693032313094, no, 246825),
+    (0.0018975301441558122, no, 10287),
+    (122.37048873487117, yes, 98853279),
+    (165686.58696046632, yes, 1),
+    (4611934.1669253055, yes, 1),
+    (2023365363.6733248, yes, 835507529157),
+    (1943177960891.6108, yes, 95466731),
+    (8893678084220.111, yes, 878510587),
+  ])
+
+  found = fit_weighted(examples)
+  expect weighted_distance_from_best(examples, found.mapping) <= 1e-4 and found.steps <= 50
+}
