@@ -7,7 +7,7 @@ import ./targets { Example, Targets }
 pub const sufficient_share = 1e-4
 
 // After this many halvings, an F64 of 1 has become 0.
-pub const max_halvings = 1075
+const max_halvings = 1075
 
 // When no step lowers the loss any more, the line has to be this close to the minimum. It's a tenth
 // of a standard error, which is far less than another sample of the same size would move it.

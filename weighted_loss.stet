@@ -104,3 +104,17 @@ fn case_gain(log_odds: F64, rise: F64, target: F64) -> F64 {
 
   target * rise - growth
 }
+
+// Returns how fast the summed loss falls as the line starts to change, for each unit of `change`.
+pub fn rate_of_gain(
+  examples: [WeightedExample],
+  targets: Targets,
+  from: FramedLine,
+  change: Line,
+) -> F64 {
+  shift = FramedLine { ..from, line: change }
+  [fraction] = Dual.variables([0.0])
+  -math.sum_of(examples, example => {
+    loss_of(example, targets, fraction * shift.at(example.score) + from.at(example.score)).d[0]
+  })
+}

@@ -36,6 +36,15 @@ test "a gain is the fall in the summed loss" {
   expect gain(sample, targets, FramedLine { frame: raw, line }, change).is_near(fall, 1e-11)
 }
 
+test "the rate of gain is that of a tiny part of the change" {
+  targets = count_cases(sample).targets()
+  line = Line { slope: each(0.0, 2.0, -900.0), intercept: each(0.0, -1.0) }
+  from = FramedLine { frame: Frame { origin: 1.5, unit: 4.0 }, line }
+  change = Line { slope: each(0.0, 0.3, -8.0), intercept: each(0.1, -4.0) }
+  expected = gain(sample, targets, from, change * 1e-9) / 1e-9
+  expect rate_of_gain(sample, targets, from, change).is_near(expected, 1e-6)
+}
+
 fn pair(score: F64, weight: Int) -> List<WeightedExample> {
   [
     WeightedExample { score: -score, is_positive: false, weight },

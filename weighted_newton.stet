@@ -5,16 +5,25 @@
 // judges a step by `gain`, and only rounds its line to a raw slope and intercept to report it.
 import ./loss { Frame }
 import ./newton {
-  Point, Unfinished, downhill_turn, is_close_enough, max_halvings, newton_step, sufficient_share,
-  unit_for,
+  Point, Step, Unfinished, downhill_turn, is_close_enough, newton_step, sufficient_share, unit_for,
 }
 import ./sigmoid { Line }
 import ./targets { ClassCounts, Targets }
-import ./weighted_loss { FramedLine, derivatives, gain, mean_loss }
+import ./weighted_loss { FramedLine, derivatives, gain, mean_loss, rate_of_gain }
 import ./weights { WeightedExample }
 
 // A smaller gain in the summed loss is worth under 1e-8 standard errors, and may be only rounding.
 const min_gain = 1e-16
+
+// No part of a step can gain more than its decrement. Near the minimum, the whole step gains half.
+const good_share = 0.1
+
+// The loss has leveled out once it's this share as steep as where the step started (Wolfe's strong
+// condition).
+const level_share = 0.1
+
+// This is enough to bisect a step down to the last digit of an F64.
+const max_tries = 64
 
 // Steps that the mean loss can't show aren't reported, so they don't count against `max_steps`.
 const max_unseen_steps = 100
@@ -98,22 +107,43 @@ fn search(examples: [WeightedExample], targets: Targets, start: Line, limit: Int
   fail :out_of_steps
 }
 
-// Backtracks along a Newton step, or else tilts the line, as a plain fit does.
+// Follows a Newton step, or else tilts the line, as a plain fit does.
 fn next_change(examples: [WeightedExample], targets: Targets, here: FramedLine) -> Line? {
   found = derivatives(examples, targets, here)
   step = newton_step(found, here.frame)
-  var fraction = 1.0
-  for _ in 0..max_halvings {
-    promised = fraction * step.decrement
-    if promised <= min_gain { break }
-
-    change = step.change * fraction
-    if gain(examples, targets, here, change) >= sufficient_share * promised { return change }
-    fraction /= 2.0
-  }
+  if follow(examples, targets, here, step) is some(change) { return change }
 
   turn = downhill_turn(found)
   if gain(examples, targets, here, turn) > min_gain { turn } else { none }
+}
+
+// Returns a part of the step that makes real progress: it gains a good share of the decrement, or
+// ends where the loss levels out. One that merely gains could jump a narrow valley, whose curvature
+// can't be seen from either side, and the steps would then cross it back and forth.
+fn follow(examples: [WeightedExample], targets: Targets, here: FramedLine, step: Step) -> Line? {
+  var too_short = min_gain / step.decrement, too_long = 1.0
+  var fraction = 1.0, chosen: Line? = none
+  for _ in 0..max_tries {
+    if not (too_long - too_short) * step.decrement > min_gain { break }
+
+    change = step.change * fraction
+    gained = gain(examples, targets, here, change)
+    if gained >= good_share * step.decrement { return change }
+    if gained >= sufficient_share * fraction * step.decrement {
+      chosen = change
+      there = FramedLine { ..here, line: here.line + change }
+      rate = rate_of_gain(examples, targets, there, step.change)
+      if rate.abs() <= level_share * step.decrement { break }
+      if rate > 0.0 { too_short = fraction } else { too_long = fraction }
+    } else {
+      too_long = fraction
+    }
+
+    // A step can be 1e50 times too long, so this tries 1/2, 1/8, 1/128 and so on, and then bisects.
+    fraction = max(too_long * too_long / 2.0, (too_short * too_long).sqrt())
+  }
+
+  chosen
 }
 
 // Returns the same line, measured from the example that has the most curvature. From anywhere else,

@@ -1,6 +1,6 @@
 // Checks, through the public interface alone, how many steps a weighted fit takes.
 import calibration { ClassCounts, Sigmoid, WeightedExample, fit_weighted, fit_weighted_rounded }
-import ./plain { weighted, weighted_distance_from_best }
+import ./plain { weighted }
 
 const yes = true
 const no = false
@@ -67,6 +67,9 @@ test "a set whose Newton steps almost go round in a circle is fitted" {
     (8893678084220.111, yes, 878510587),
   ])
 
+  // This answer was worked out to 120 digits. The plain solver loses too many on these scores.
   found = fit_weighted(examples)
-  expect weighted_distance_from_best(examples, found.mapping) <= 1e-4 and found.steps <= 50
+  expect found.mapping.slope.is_near(3.89449260448699e-5, 1e-11)
+  expect found.mapping.intercept.is_near(-6.45559391983861, 1e-9)
+  expect found.steps <= 50
 }
