@@ -73,3 +73,10 @@ test "a set whose Newton steps almost go round in a circle is fitted" {
   expect found.mapping.intercept.is_near(-6.45559391983861, 1e-9)
   expect found.steps <= 50
 }
+
+test "a set that needs no steps is fitted with a limit of 0" {
+  examples = weighted([(3.0, yes, 200 * billion), (3.0, no, 600 * billion)])
+  found = fit_weighted(examples, max_steps: 0)
+  expect found.steps == 0 and found.mapping.slope == 0.0
+  expect (found.mapping.intercept / -1.0986123).is_near(1.0, 1e-6)
+}

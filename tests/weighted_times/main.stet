@@ -1,6 +1,6 @@
 // Times weighted fits of a million examples. Each time is compared with another, and not with a
 // number of seconds, so that a slow machine passes too.
-import calibration { WeightedExample, fit_weighted }
+import calibration { Fit, WeightedExample, fit_weighted }
 
 fn group(size: Size, score: F64, is_positive: Bool, weight: Int) -> List<WeightedExample> {
   List.filled(size, WeightedExample { score, is_positive, weight })
@@ -28,6 +28,26 @@ fn valley_is_as_quick_as_its_neighbor() -> Bool {
     and (mapping.intercept / -23.4301517).is_near(1.0, 1e-6)
 }
 
+fn separated() -> List<WeightedExample> {
+  group(500_000, -1.0, false, 1_000_000) + group(500_000, 1.0, true, 1_000_000)
+}
+
+fn no_steps_are_refused_quickly() -> Bool {
+  examples = separated()
+  start = Clock.monotonic()
+  mapping = fit_weighted(examples).mapping
+  middle = Clock.monotonic()
+  limited: Fit? = fit_weighted(examples, max_steps: 0) catch :out_of_steps { none }
+  (whole, taken) = (middle - start, Clock.monotonic() - middle)
+
+  Log.line("the separated set took {whole}, or {taken} with a limit of 0 steps")
+  Log.line("its slope is {mapping.slope} and its intercept {mapping.intercept}")
+  limited is none
+    and taken < whole / 4
+    and (mapping.slope / 26.937874).is_near(1.0, 1e-6)
+    and mapping.intercept.is_near(0.0, 1e-6)
+}
+
 fn main() -> u8 {
-  if valley_is_as_quick_as_its_neighbor() { 0 } else { 1 }
+  if valley_is_as_quick_as_its_neighbor() and no_steps_are_refused_quickly() { 0 } else { 1 }
 }
