@@ -1,5 +1,6 @@
 // Checks, through the public interface alone, how many steps a weighted fit takes.
 import calibration { ClassCounts, Sigmoid, WeightedExample, fit_weighted, fit_weighted_rounded }
+import random
 import ./plain { weighted }
 
 const yes = true
@@ -79,4 +80,31 @@ test "a set that needs no steps is fitted with a limit of 0" {
   found = fit_weighted(examples, max_steps: 0)
   expect found.steps == 0 and found.mapping.slope == 0.0
   expect (found.mapping.intercept / -1.0986123).is_near(1.0, 1e-6)
+}
+
+// Light and heavy examples, perhaps with a far one, whose steps the loss can't show, and perhaps at
+// an offset, where rounding makes the loss rise and fall.
+fn draw_set(edit rng: random.Rng) -> List<WeightedExample> {
+  offset = if rng.chance(0.5) { F64(10).powi(rng.between(6, 14)) } else { 0.0 }
+  reach = if rng.chance(0.5) { F64(10).powi(rng.between(3, 24)) } else { 1.0 }
+  bulk = List.filled_by(rng.between(2, 5), i => WeightedExample {
+    score: offset + F64(rng.below(4)),
+    is_positive: if i < 2 { i == 0 } else { rng.chance(0.5) },
+    weight: rng.between(1, 19) * Int(10).pow(rng.between(0, 10)),
+  })
+
+  bulk + weighted([(offset + reach, rng.chance(0.5), 1)])
+}
+
+test "a fit of N steps is unchanged by a limit of N, and refused by any lower one" (seed: Int) {
+  var rng = random.new(seed)
+  for _ in 0..10 {
+    examples = draw_set(edit rng)
+    found = fit_weighted(examples) catch :out_of_precision { continue }
+    expect fit_weighted(examples, max_steps: found.steps) == found
+    if found.steps > 0 {
+      expect fit_weighted(examples, max_steps: found.steps - 1) fails :out_of_steps
+      expect fit_weighted(examples, max_steps: rng.below(found.steps)) fails :out_of_steps
+    }
+  }
 }

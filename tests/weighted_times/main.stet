@@ -1,6 +1,7 @@
-// Times weighted fits of a million examples. Each time is compared with another, and not with a
+// Times weighted fits of large sets. Each time is compared with another, and not with a
 // number of seconds, so that a slow machine passes too.
-import calibration { Fit, WeightedExample, fit_weighted }
+import calibration { Fit, WeightedExample, WeightedFitError, fit_weighted, fit_weighted_rounded }
+import random
 
 fn group(size: Size, score: F64, is_positive: Bool, weight: Int) -> List<WeightedExample> {
   List.filled(size, WeightedExample { score, is_positive, weight })
@@ -48,6 +49,55 @@ fn no_steps_are_refused_quickly() -> Bool {
     and mapping.intercept.is_near(0.0, 1e-6)
 }
 
+// The classes are `gap` standard deviations apart.
+fn drawn(gap: F64, max_weight: Int) -> List<WeightedExample> {
+  var rng = random.new(max_weight)
+  List.filled_by(20_000, _ => {
+    is_positive = rng.chance(0.2)
+    score = rng.normal() + if is_positive { gap } else { 0.0 }
+    WeightedExample { score, is_positive, weight: rng.between(1, max_weight) }
+  })
+}
+
+// Returns the shortest of five runs, since other work on the machine can only add to a time.
+fn time_to_answer(examples: [WeightedExample], is_rounded: Bool, max_steps: Size) -> Duration {
+  var shortest = 1h
+  for _ in 0..5 {
+    start = Clock.monotonic()
+    _: Fit? = if is_rounded {
+      fit_weighted_rounded(examples, 12, max_steps) catch WeightedFitError.out_of_steps { none }
+    } else {
+      fit_weighted(examples, max_steps) catch :out_of_steps { none }
+    }
+
+    shortest = min(shortest, Clock.monotonic() - start)
+  }
+
+  shortest
+}
+
+// A refusal may cost the steps that were allowed, one more, and about one to start. This allows
+// three times that, since steps differ and times are noisy.
+fn the_limit_bounds_the_wait(examples: [WeightedExample], is_rounded: Bool) -> Bool {
+  one_step = time_to_answer(examples, is_rounded, 100) / fit_weighted(examples).steps
+  for limit in [0, 1, 2, 5] {
+    taken = time_to_answer(examples, is_rounded, limit)
+    if taken > one_step * 3 * (limit + 2) {
+      Log.line("a limit of {limit} steps took {taken}, where one step takes {one_step}")
+      return false
+    }
+  }
+
+  true
+}
+
 fn main() -> u8 {
-  if valley_is_as_quick_as_its_neighbor() and no_steps_are_refused_quickly() { 0 } else { 1 }
+  var passed: List<Bool> = [valley_is_as_quick_as_its_neighbor(), no_steps_are_refused_quickly()]
+  for (gap, max_weight) in [(5.0, 10), (7.0, 1000), (20.0, 1), (20.0, 50_000_000)] {
+    for is_rounded in [false, true] {
+      passed.push(the_limit_bounds_the_wait(drawn(gap, max_weight), is_rounded))
+    }
+  }
+
+  if passed.has(false) { 1 } else { 0 }
 }
