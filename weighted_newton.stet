@@ -28,6 +28,10 @@ const max_tries = 64
 // Steps that the mean loss can't show aren't reported, so they don't count against `max_steps`.
 const max_unseen_steps = 100
 
+// A mean loss can fall by this share through rounding alone. If that counted as a step, the search
+// could end above it, and the best line couldn't then be reported.
+const loss_rounding = 16.0 * F64.epsilon()
+
 // Returns the starting point, followed by the point after each step that the mean loss shows.
 pub fn minimize(
   examples: [WeightedExample],
@@ -46,28 +50,25 @@ pub fn minimize(
   }
 
   claim if fails :out_of_precision { is_best returned false }
+  claim before search(max_steps: limit) { limit == max_steps }
 
-  lines = search(examples, targets, start, max_steps + max_unseen_steps)
-  best = lines.last() else start
+  var (path, best) = search(examples, targets, start, max_steps)
   if not is_best(examples, targets, best) { fail :out_of_precision }
 
-  var path: List<Point> = [Point { line: start, loss: mean_loss(examples, targets, start) }]
+  // Any unseen steps at the end are reported as part of the last step, or as one more. No step is
+  // ever dropped, since a lower limit has already refused the fit for it.
   end = Point { line: best, loss: mean_loss(examples, targets, best) }
-  if not end.loss < path[0].loss {
-    // No step can be reported, so the starting line has to do.
-    if is_best(examples, targets, start) { return path }
+  last = path.size - 1
+  if end.loss < path[last].loss {
+    if path.size > max_steps { fail :out_of_steps }
+    path.push(end)
+  } else if last > 0 and end.loss < path[last - 1].loss {
+    path[last] = end
+  } else if not is_best(examples, targets, path[last].line) {
+    // The end can't be reported, so the last point had to do.
     fail :out_of_precision
   }
 
-  // A step is reported if its loss is below the last one's, and still above the end's.
-  for line in lines {
-    if not line.is_finite() { continue }
-    loss = mean_loss(examples, targets, line)
-    if end.loss < loss < path[path.size - 1].loss { path.push(Point { line, loss }) }
-  }
-
-  if path.size > max_steps { fail :out_of_steps }
-  path.push(end)
   path
 }
 
@@ -93,18 +94,56 @@ pub fn is_best(examples: [WeightedExample], targets: Targets, line: Line) -> Boo
   is_close_enough(newton_step(derivatives(examples, targets, here), here.frame))
 }
 
-// Takes steps until none gains anything, and returns the line after each.
-fn search(examples: [WeightedExample], targets: Targets, start: Line, limit: Int) -> List<Line>
-    fails Unfinished {
-  var lines = List<Line>(), here = FramedLine.of(start)
-  for _ in 0..=limit {
-    here = centered(examples, here)
-    change = next_change(examples, targets, here) else return lines
-    here.line += change
-    lines.push(here.to_raw())
+// Takes steps until none gains anything. Returns the starting point and those after the steps that
+// count, and the line where it ended.
+fn search(
+  examples: [WeightedExample],
+  targets: Targets,
+  start: Line,
+  max_steps: Size,
+) -> (List<Point>, Line) fails Unfinished {
+  require start.is_finite()
+
+  claim if succeeds {
+    1 <= result.0.size <= max_steps + 1 and is_descent(examples, targets, result.0)
   }
 
-  fail :out_of_steps
+  // No step is begun once more than `max_steps` have counted, or more than 100 haven't.
+  claim before next_change {
+    point_below.calls.count(call => call.result is some(some(_))) <= max_steps
+      and point_below.calls.count(call => call.result is some(none)) <= 100
+      and point_below.calls.size == next_change.calls.size
+  }
+
+  var path: List<Point> = [Point { line: start, loss: mean_loss(examples, targets, start) }]
+  var here = FramedLine.of(start), line = start, unseen = 0
+  loop {
+    invariant 1 <= path.size <= max_steps + 1 and is_descent(examples, targets, path)
+    invariant 0 <= unseen <= max_unseen_steps
+    invariant point_below.calls.count(call => call.result is some(some(_))) == path.size - 1
+    invariant point_below.calls.count(call => call.result is some(none)) == unseen
+    invariant point_below.calls.size == next_change.calls.size
+    decreases max_steps + 1 - path.size + max_unseen_steps - unseen
+
+    here = centered(examples, here)
+    change = next_change(examples, targets, here) else return (path, line)
+    here.line += change
+    line = here.to_raw()
+    if point_below(examples, targets, line, path[path.size - 1].loss) is some(point) {
+      if path.size > max_steps { fail :out_of_steps }
+      path.push(point)
+    } else {
+      if unseen == max_unseen_steps { fail :out_of_steps }
+      unseen += 1
+    }
+  }
+}
+
+// Returns the line with its mean loss, if that's visibly below the last one.
+fn point_below(examples: [WeightedExample], targets: Targets, line: Line, last: F64) -> Point? {
+  if not line.is_finite() { return none }
+  loss = mean_loss(examples, targets, line)
+  if loss < last and last - loss > last * loss_rounding { Point { line, loss } } else { none }
 }
 
 // Follows a Newton step, or else tilts the line, as a plain fit does.
