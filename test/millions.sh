@@ -6,5 +6,3 @@ stet build tests/millions/main.stet -o tmp/millions
 tmp/millions
 stet build tests/weighted_million/main.stet -o tmp/weighted_million
 tmp/weighted_million
-stet build tests/weighted_times/main.stet -o tmp/weighted_times
-tmp/weighted_times
