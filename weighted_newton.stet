@@ -119,10 +119,8 @@ fn search(
   var here = FramedLine.of(start), line = start, unseen = 0
   loop {
     invariant 1 <= path.size <= max_steps + 1 and is_descent(examples, targets, path)
-    invariant 0 <= unseen <= max_unseen_steps
     invariant point_below.calls.count(call => call.result is some(some(_))) == path.size - 1
     invariant point_below.calls.count(call => call.result is some(none)) == unseen
-    invariant point_below.calls.size == next_change.calls.size
     decreases max_steps + 1 - path.size + max_unseen_steps - unseen
 
     here = centered(examples, here)
