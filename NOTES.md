@@ -21,9 +21,11 @@
    or I'm told that it wasn't reached.
 8. A moved mapping keeps its slope exactly, has a finite intercept, and never swaps two scores against
    that slope.
-9. Programs that use the package today need no change, and get the same answers as fast.
+9. Programs that use the package today need no change. Plain fits, rounded or not, get exactly the same
+   answers as fast, and ordinary weighted sets are no slower.
 10. If I write a rounded fit's two parameters out with the number of places that I asked for, and restore
     a mapping from that text, I get exactly the mapping that the fit gave me.
+11. A valid weighted set, separated or not, isn't refused for its steps at the default limit.
 
 ## Other rules
 - If higher scores go with the negative label, the slope is negative and the mapping falls. Such a set
@@ -52,9 +54,11 @@
 - The weights may add up to 10^12. Time and memory go by the number of examples.
 - The refusal is the first of these that applies: a negative weight; a score that isn't finite, with a
   weight above 0; a total above 10^12, however large; no positives; no negatives; too few steps or too
-  little precision. A weight or a score that's named is the first such one.
-- A weighted fit goes on until no step gains over 1e-16 in the summed loss. Steps too small for the mean
-  loss to show aren't in `steps` or `losses`, and up to 100 of them are allowed beyond `max_steps`.
+  little precision, either one if it lacks both. A weight or a score that's named is the first such one.
+- A weighted fit goes on until no step gains over 1e-16 in the summed loss. A step counts if it lowers the
+  mean loss by more than its rounding, which is taken as 4e-15 of it. Up to 100 others are allowed,
+  whatever `max_steps` is. Those at the end are reported as part of the last step, or as one more if
+  together they lower the mean loss.
 - A weighted fit is then rounded to an F64 slope and intercept, and judged by Newton's estimate as a plain
   one is. If its best slope is past the largest F64, it fails with `out_of_precision`, however slightly.
 

@@ -89,6 +89,7 @@ My caller was another project, which added the package with `stet add`.
   The smallest and largest Int for `places`, and the largest `max_steps`, are handled. Nothing panicked.
 
 ### Bugs
+It has since been fixed.
 1. **A weighted fit can take ten times its usual steps, and so be refused, or run for minutes.**
    - Input: `fit_weighted` of these four, written (score, label, weight): (0, no, 430,000,000,000),
      (15, no, 210,000,000,000), (35,000, yes, 130) and (1,500,000, yes, 5,900,000).

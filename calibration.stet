@@ -138,7 +138,8 @@ pub fn fit(examples: [Example], max_steps: Size = 100) -> Fit fails FitError {
 }
 
 // Finds what `fit` would for the set written out in full, with each example repeated as many times
-// as its weight. The weights may add up to 10^12, and don't affect the time that's taken.
+// as its weight. The weights may add up to 10^12, and don't affect the time that's taken. It's
+// refused as soon as more than `max_steps` steps have visibly lowered the loss.
 pub fn fit_weighted(examples: [WeightedExample], max_steps: Size = 100) -> Fit
     fails WeightedFitError {
   spec counted = examples.filter(e => e.weight > 0)
