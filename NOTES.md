@@ -1,11 +1,7 @@
 # Notes
 
 ## Open questions about the spec
-- **Should a fit be refused when rounding spoils it?** The ticket on decimal places asks for the usual
-  fit, rounded, and lists no refusal for having too few. But rule 6 promises the best fit, and a slope of
-  0.0007 is 0 to two places, so that mapping would ignore the score. Rule 6 is kept: such a fit is refused
-  with `too_few_places`. "Best" is measured in standard errors, so a million cases usually need 4 places,
-  and 10^12 need 7. If you'd rather have the rounded mapping whatever it costs, rule 6 needs an exception.
+None.
 
 ## Rules that must always hold
 1. Every example is counted once, in its own class, and a set that lacks either class is refused.

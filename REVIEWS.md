@@ -108,4 +108,5 @@ It has since been fixed.
      refused set had over 4e11 cases.
 
 ### For the owner to decide
-Nothing new. The second review's questions are still open.
+Nothing new. The second review's questions have since been settled: `max_steps` now bounds the work,
+and the rest stay as they were.

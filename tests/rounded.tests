@@ -140,6 +140,13 @@ test "rounding may cost a tenth of a standard error, and no more" {
   expect fit_weighted_rounded(weighted([(-far, no, 7), (far, yes, 7)]), 0) fails :too_few_places
 }
 
+// The best line is 0.795 * score - 1.987. The errors of 0.8 and -2.0 cancel at a score of 2.5.
+test "a set may be accepted at one number of places and refused at the next" {
+  examples = weighted([(2.0, yes, 40), (2.0, no, 60), (3.0, yes, 60), (3.0, no, 40)])
+  expect fit_weighted_rounded(examples, each(1, 3)) succeeds
+  expect fit_weighted_rounded(examples, 2) fails :too_few_places
+}
+
 // The best slope is ln(12), the intercept is -ln(6), and their standard errors are about 4e-6.
 test "10^12 cases need more places" {
   billion = 1_000_000_000
