@@ -46,8 +46,9 @@ test "a failure says what's wrong" {
   expect "{FitError.score_not_finite(2)}" == "the score at index 2 isn't finite"
   expect "{FitError.no_positives}" == "there are no positive examples"
   expect "{FitError.no_negatives}" == "there are no negative examples"
-  expect "{FitError.out_of_steps}".contains("max_steps")
-  expect "{FitError.out_of_precision}".contains("too close together")
+  expect "{FitError.out_of_steps}" == "the fit needs more steps than max_steps allows"
+  expect "{FitError.out_of_precision}"
+    == "the scores are too close together for an F64 slope and intercept: shift or rescale them"
   expect "{ParameterNotFinite {}}" == "the slope and the intercept must be finite"
   expect "{ScoreIsNan {}}" == "the score is NaN, so it has no probability"
   expect "{MoveError.old_rate_out_of_range}" == "the old base rate isn't strictly between 0 and 1"

@@ -1,5 +1,5 @@
 // Checks, through the public interface alone, how a mapping is moved to another base rate.
-import calibration { Sigmoid, fit }
+import calibration { ScoreIsNan, Sigmoid, fit }
 import ./plain { examples_of }
 
 test "a restored mapping keeps its slope, and its intercept follows the rates" {
@@ -80,4 +80,14 @@ test "no move is refused for precision while the intercept is under 1e14" (
   (old_rate, new_rate) = (rates.0.abs() % 1.0, rates.1.abs() % 1.0)
   if not (intercept.is_finite() and old_rate > 0.0 and new_rate > 0.0) { return }
   expect Sigmoid.new(1.0, intercept % 1e14).moved(old_rate, new_rate).slope == 1.0
+}
+
+test "two moves of a falling mapping do what one does" {
+  start = Sigmoid.new(-2.0, 1.0)
+  for moved in [start.moved(0.5, 0.01).moved(0.01, 0.2), start.moved(0.5, 0.2)] {
+    expect moved.slope == -2.0 and moved.intercept.is_near(-0.386294, 1e-6)
+    expect moved.probability(0.5).is_near(0.2, 1e-6)
+    expect moved.probability(F64.infinity()) == 0.0 and moved.probability(-F64.infinity()) == 1.0
+    expect moved.probability(F64.nan()) fails ScoreIsNan {}
+  }
 }

@@ -17,3 +17,14 @@ test "a large set with a far outlier gets its best fit in a few steps" {
   expect distance_from_best(examples, found.mapping) <= 1e-4
   expect found.steps <= 20
 }
+
+test "one far score flattens the mapping, and isn't refused" {
+  bulk = examples_of(
+    List.filled(450, -1.0) + List.filled(50, 1.0),
+    List.filled(50, -1.0) + List.filled(450, 1.0),
+  )
+
+  mapping = fit(bulk).mapping
+  expect mapping.slope.is_near(2.179642, 1e-6) and mapping.probability(1.0).is_near(0.898406, 1e-6)
+  expect fit(bulk + examples_of([], [999_999.0])).mapping.probability(1.0).is_near(0.500003, 1e-6)
+}

@@ -160,3 +160,31 @@ test "a far score doesn't hide that rounding has lost a weighted fit's slope" {
   examples = weighted([(-1.0, no, 19), (1.0, no, 8), (-1.0, yes, 2003), (1.0, yes, 2003)])
   expect fit_weighted_rounded(examples + weighted([(1e4, yes, 1)]), 0) fails :too_few_places
 }
+
+test "0 and -0 are one score, so they get a flat mapping in no steps" {
+  found = fit_rounded(examples_of([0.0, -0.0, 0.0], [-0.0]), 2, max_steps: 0)
+  expect found.steps == 0 and has_parameters(found.mapping, 0.0, -0.77)
+  expect found.mapping.probability(5.0).is_near(0.316479, 1e-6)
+}
+
+test "the largest scores are fitted, but no number of places holds their slope" {
+  largest = F64.max_value()
+  examples = weighted([(-largest, no, 3), (largest, yes, 3)])
+  mapping = fit_weighted(examples).mapping
+  for (score, expected) in [(-largest, 0.2), (0.0, 0.5), (largest, 0.8)] {
+    expect mapping.probability(score).is_near(expected, 1e-6)
+  }
+
+  expect fit_weighted_rounded(examples, 12) fails :too_few_places
+}
+
+test "a plain set too may be accepted at one number of places and refused at the next" {
+  examples = examples_of(
+    List.filled(60, 2.0) + List.filled(40, 3.0),
+    List.filled(40, 2.0) + List.filled(60, 3.0),
+  )
+
+  expect fit_rounded(examples, each(0, 2)) fails :too_few_places
+  expect has_parameters(fit_rounded(examples, 1).mapping, 0.8, -2.0)
+  expect has_parameters(fit_rounded(examples, 3).mapping, 0.795, -1.987)
+}

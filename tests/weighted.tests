@@ -61,8 +61,9 @@ test "a refusal says what's wrong" {
   expect "{WeightedFitError.total_too_large}" == "the weights add up to more than 10^12"
   expect "{WeightedFitError.no_positives}" == "no positive example has a weight above 0"
   expect "{WeightedFitError.no_negatives}" == "no negative example has a weight above 0"
-  expect "{WeightedFitError.out_of_steps}".contains("max_steps")
-  expect "{WeightedFitError.out_of_precision}".contains("too close together")
+  expect "{WeightedFitError.out_of_steps}" == "the fit needs more steps than max_steps allows"
+  expect "{WeightedFitError.out_of_precision}"
+    == "the scores are too close together for an F64 slope and intercept: shift or rescale them"
 }
 
 test "10^12 separated cases are fitted within the default limit, and one more is refused" {
@@ -103,4 +104,17 @@ test "max_steps allows exactly that many steps, and doesn't change the fit" {
 test "scores that no F64 slope and intercept can tell apart are refused" {
   (low, high) = each((0.0, 5e-324), (1.0 - F64.epsilon(), 1.0 - F64.epsilon() / 2.0))
   expect fit_weighted(weighted([(low, no, billion), (high, yes, billion)])) fails :out_of_precision
+}
+
+test "neither the examples' order nor how a weight is split matters" {
+  low = weighted([(0.0, no, 3), (1.0, no, 3)])
+  positives = weighted([(1.0, yes, 1), (2.0, yes, 1), (3.0, yes, 1)])
+  whole = low + weighted([(2.0, no, 4)]) + positives
+  split = low + weighted([(2.0, no, 1), (2.0, no, 3)]) + positives
+  for examples in [whole, whole.reversed(), split] {
+    found = fit_weighted(examples)
+    expect found.counts == ClassCounts { positives: 3, negatives: 10 }
+    expect found.mapping.slope.is_near(0.812635, 1e-6)
+    expect found.mapping.intercept.is_near(-2.299513, 1e-6)
+  }
 }

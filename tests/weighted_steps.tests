@@ -108,3 +108,10 @@ test "a fit of N steps is unchanged by a limit of N, and refused by any lower on
     }
   }
 }
+
+test "a rounded fit is refused for its steps before it's refused for its places" {
+  mapping = fit_weighted_rounded(valley(130), 8, max_steps: 19).mapping
+  expect mapping.slope == 0.00068970 and mapping.intercept == -23.43015166
+  expect fit_weighted_rounded(valley(130), 2, max_steps: 19) fails :too_few_places
+  expect fit_weighted_rounded(valley(130), each(8, 2), max_steps: 18) fails :out_of_steps
+}
