@@ -8,13 +8,14 @@ pub module
 
 must only panic explicitly
 
-import ./loss { mean_loss }
-import ./newton { Point, is_best, is_near_minimum, max_loss_added, minimize }
+import ./newton { Point, max_loss_added }
+import ./plain_loss
+import ./plain_search
 import ./rounding { Places, rounded_line }
 import ./sigmoid { Line }
 import ./targets { count_classes }
 import ./weighted_loss
-import ./weighted_newton
+import ./weighted_search
 import ./weights { cases_with, count_cases, is_verdict }
 
 pub type Count = targets.Count
@@ -103,17 +104,20 @@ pub fn fit(examples: [Example], max_steps: Size = 100) -> Fit fails FitError {
 
   claim if succeeds {
     identical(result.loss, result.losses[result.steps])
-      and identical(result.loss, mean_loss(examples, result.targets, result.mapping.line()))
+      and identical(
+        result.loss,
+        plain_loss.mean_loss(examples, result.targets, result.mapping.line()),
+      )
   }
 
   claim if succeeds {
-    is_near_minimum(examples, result.targets, result.mapping.line())
+    plain_search.is_near_minimum(examples, result.targets, result.mapping.line())
   }
 
   // The search gets all of the steps that the caller allows, and its reason for stopping is kept.
-  claim before minimize(max_steps: limit) { limit == max_steps }
-  claim if fails :out_of_precision { minimize failed :out_of_precision }
-  claim if fails :out_of_steps { minimize failed :out_of_steps }
+  claim before plain_search.minimize(max_steps: limit) { limit == max_steps }
+  claim if fails :out_of_precision { plain_search.minimize failed :out_of_precision }
+  claim if fails :out_of_steps { plain_search.minimize failed :out_of_steps }
 
   if examples.find_where(e => not e.score.is_finite()) is some(index) {
     fail :score_not_finite(index)
@@ -126,8 +130,8 @@ pub fn fit(examples: [Example], max_steps: Size = 100) -> Fit fails FitError {
     }
   }
 
-  targets = counts.targets()
-  path = minimize(examples, targets, best_flat_line(counts), max_steps) catch e {
+  start = plain_search.best_flat_line(counts)
+  path = plain_search.minimize(examples, counts.targets(), start, max_steps) catch e {
     fail match e {
       :out_of_steps => FitError.out_of_steps
       :out_of_precision => FitError.out_of_precision
@@ -168,18 +172,18 @@ pub fn fit_weighted(examples: [WeightedExample], max_steps: Size = 100) -> Fit
   }
 
   claim if succeeds {
-    weighted_newton.is_near_minimum(counted, result.targets, result.mapping.line())
+    weighted_search.is_near_minimum(counted, result.targets, result.mapping.line())
   }
 
   // The search gets all of the steps that the caller allows, and its reason for stopping is kept.
-  claim before weighted_newton.minimize(max_steps: limit) { limit == max_steps }
-  claim if fails :out_of_precision { weighted_newton.minimize failed :out_of_precision }
-  claim if fails :out_of_steps { weighted_newton.minimize failed :out_of_steps }
+  claim before weighted_search.minimize(max_steps: limit) { limit == max_steps }
+  claim if fails :out_of_precision { weighted_search.minimize failed :out_of_precision }
+  claim if fails :out_of_steps { weighted_search.minimize failed :out_of_steps }
 
   counts = count_cases(examples)
   kept = examples.filter(e => e.weight > 0)
-  start = weighted_newton.best_flat_line(counts)
-  path = weighted_newton.minimize(kept, counts.targets(), start, max_steps) catch e {
+  start = weighted_search.best_flat_line(counts)
+  path = weighted_search.minimize(kept, counts.targets(), start, max_steps) catch e {
     fail match e {
       :out_of_steps => WeightedFitError.out_of_steps
       :out_of_precision => WeightedFitError.out_of_precision
@@ -201,8 +205,8 @@ pub fn fit_rounded(examples: [Example], places: Int, max_steps: Size = 100) -> F
 
   claim if 0 <= places <= 12 and fit(examples, max_steps) returns usual {
     line = rounded_line(usual.mapping.line(), places)
-    loss = mean_loss(examples, usual.targets, line)
-    if is_near_minimum(examples, usual.targets, line) and is_as_good(loss, usual) {
+    loss = plain_loss.mean_loss(examples, usual.targets, line)
+    if plain_search.is_near_minimum(examples, usual.targets, line) and is_as_good(loss, usual) {
       succeeds and identical(result, Fit { ..usual, mapping: line.to_sigmoid(), loss })
     } else {
       fails :too_few_places
@@ -210,15 +214,15 @@ pub fn fit_rounded(examples: [Example], places: Int, max_steps: Size = 100) -> F
   }
 
   claim if succeeds {
-    identical(result.loss, mean_loss(examples, result.targets, result.mapping.line()))
-      and is_near_minimum(examples, result.targets, result.mapping.line())
+    identical(result.loss, plain_loss.mean_loss(examples, result.targets, result.mapping.line()))
+      and plain_search.is_near_minimum(examples, result.targets, result.mapping.line())
   }
 
   wanted = Places.of(places) else fail PlacesError.places_out_of_range
   usual = fit(examples, max_steps)
   line = rounded_line(usual.mapping.line(), wanted)
-  if not is_best(examples, usual.targets, line) { fail PlacesError.too_few_places }
-  usual.rounded_to(line, mean_loss(examples, usual.targets, line))
+  if not plain_search.is_best(examples, usual.targets, line) { fail PlacesError.too_few_places }
+  usual.rounded_to(line, plain_loss.mean_loss(examples, usual.targets, line))
 }
 
 // Returns what `fit_weighted` does, rounded as by `fit_rounded`.
@@ -235,7 +239,7 @@ pub fn fit_weighted_rounded(examples: [WeightedExample], places: Int, max_steps:
   claim if 0 <= places <= 12 and fit_weighted(examples, max_steps) returns usual {
     line = rounded_line(usual.mapping.line(), places)
     loss = weighted_loss.mean_loss(counted, usual.targets, line)
-    if weighted_newton.is_near_minimum(counted, usual.targets, line) and is_as_good(loss, usual) {
+    if weighted_search.is_near_minimum(counted, usual.targets, line) and is_as_good(loss, usual) {
       succeeds and identical(result, Fit { ..usual, mapping: line.to_sigmoid(), loss })
     } else {
       fails :too_few_places
@@ -244,14 +248,14 @@ pub fn fit_weighted_rounded(examples: [WeightedExample], places: Int, max_steps:
 
   claim if succeeds {
     identical(result.loss, weighted_loss.mean_loss(counted, result.targets, result.mapping.line()))
-      and weighted_newton.is_near_minimum(counted, result.targets, result.mapping.line())
+      and weighted_search.is_near_minimum(counted, result.targets, result.mapping.line())
   }
 
   wanted = Places.of(places) else fail PlacesError.places_out_of_range
   usual = fit_weighted(examples, max_steps)
   line = rounded_line(usual.mapping.line(), wanted)
   kept = examples.filter(e => e.weight > 0)
-  if not weighted_newton.is_best(kept, usual.targets, line) { fail PlacesError.too_few_places }
+  if not weighted_search.is_best(kept, usual.targets, line) { fail PlacesError.too_few_places }
   usual.rounded_to(line, weighted_loss.mean_loss(kept, usual.targets, line))
 }
 
@@ -283,17 +287,4 @@ fn fit_from(path: [Point], counts: ClassCounts) -> Fit {
     counts,
     targets: counts.targets(),
   }
-}
-
-// The best that can be done without the scores is to predict the mean target every time.
-fn best_flat_line(counts: ClassCounts) -> Line {
-  claim result.is_finite()
-
-  targets = counts.targets()
-  positives = F64(counts.positives)
-  negatives = F64(counts.negatives)
-  total = positives * targets.positive.value() + negatives * targets.negative.value()
-  log_odds = (total / (positives + negatives - total)).ln()
-  if not log_odds.is_finite() { panic("the mean target is strictly between 0 and 1") }
-  Line { slope: 0.0, intercept: log_odds }
 }

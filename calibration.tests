@@ -72,15 +72,6 @@ test "the default limit has room for the slowest kind of fit" {
   expect fit(examples_of([-score, -score, -score], [score, score])).steps > 25
 }
 
-test "the starting point is finite, whatever the counts" (counts: ClassCounts) {
-  expect best_flat_line(counts).is_finite()
-}
-
-test "the starting point is finite at the largest and most lopsided counts" {
-  counts = ClassCounts { positives: each(1, 1 << 48), negatives: each(1, 1 << 48) }
-  expect best_flat_line(counts).is_finite()
-}
-
 // The best slope is about 0.3, which is over a standard error from 0.
 test "a far score doesn't hide that rounding has lost the slope" {
   negatives = List.filled(19, -1.0) + List.filled(8, 1.0)
@@ -88,6 +79,6 @@ test "a far score doesn't hide that rounding has lost the slope" {
   usual = fit(examples)
   flat = rounded_line(usual.mapping.line(), 0)
   expect usual.mapping.slope > 0.25 and flat.slope == 0.0
-  expect is_best(examples, usual.targets, flat)  // Newton's estimate is fooled.
+  expect plain_search.is_best(examples, usual.targets, flat)  // Newton's estimate is fooled.
   expect fit_rounded(examples, 0) fails :too_few_places
 }

@@ -1,8 +1,7 @@
-// The log-loss of a line against the softened targets, and its derivatives.
-import math
+// One case's log-loss, and the types for a set's derivatives. Plain and weighted fits both use
+// these.
 import extra/dual { Dual, Elementary }
 import ./sigmoid { Line }
-import ./targets { Example, Targets }
 
 // Returns -t ln(p) - (1 - t) ln(1 - p), where p is the probability for these log-odds. Each branch
 // takes `exp` of a number that isn't positive, so that it can't overflow.
@@ -12,20 +11,6 @@ pub fn log_loss<T: Elementary>(log_odds: T, target: F64) -> T {
   } else {
     (-log_odds).exp().log1p() + log_odds * (1.0 - target)
   }
-}
-
-fn target_for(example: Example, targets: Targets) -> F64 {
-  if example.is_positive { targets.positive.value() } else { targets.negative.value() }
-}
-
-pub fn mean_loss(examples: [Example], targets: Targets, line: Line) -> F64 {
-  // The last steps of a fit gain less than a plain sum would lose to rounding.
-  var total = math.ExactSum.new()
-  for example in examples {
-    total.add(log_loss(line.at(example.score), target_for(example, targets)))
-  }
-
-  total.value() / F64(examples.size)
 }
 
 // Measures a score as (score - origin) / unit. Derivatives are taken in such a frame, since raw
@@ -45,19 +30,6 @@ pub fn Frame.to_raw(self, line: Line) -> Line {
 pub data Hessian { slope: F64, mixed: F64, intercept: F64 }
 
 pub data Derivatives { gradient: Line, hessian: Hessian }
-
-// Differentiates the summed loss at `line`, with respect to a change that's measured in `frame`.
-// These judge a fit, so they use the log-odds that the parameters stand for, and not `Line.at`.
-pub fn derivatives(examples: [Example], targets: Targets, line: Line, frame: Frame) -> Derivatives {
-  [slope_change, intercept_change] = Dual.variables(Dual.variables([0.0, 0.0]))
-  total = math.sum_of(examples, example => {
-    change = slope_change * frame.position(example.score) + intercept_change
-    log_odds = line.slope.mul_add(example.score, line.intercept)
-    log_loss(change + log_odds, target_for(example, targets))
-  })
-
-  Derivatives.of(total)
-}
 
 // Reads the derivatives out of a loss whose two variables are the slope and the intercept.
 pub fn Derivatives.of(total: Dual<Dual<F64, 2>, 2>) -> Derivatives {

@@ -1,13 +1,10 @@
-// Minimizes the loss by Newton's method, with backtracking.
-import ./loss { Derivatives, Frame, derivatives, mean_loss }
+// Works out a Newton step from the loss's derivatives, and says when a line is close enough to the
+// minimum. The plain and the weighted search both use these.
+import ./loss { Derivatives, Frame }
 import ./sigmoid { Line }
-import ./targets { Example, Targets }
 
 // A step has to gain at least this share of what the gradient promised (Armijo's condition).
 pub const sufficient_share = 1e-4
-
-// After this many halvings, an F64 of 1 has become 0.
-const max_halvings = 1075
 
 // When no step lowers the loss any more, the line has to be this close to the minimum. It's a tenth
 // of a standard error, which is far less than another sample of the same size would move it.
@@ -24,69 +21,6 @@ pub type Unfinished = out_of_steps | out_of_precision
 // A full Newton step, in a frame. Its decrement is what the gradient promises that the summed loss
 // will fall by, and also estimates the squared distance to the minimum, in standard errors.
 pub data Step { frame: Frame, change: Line, decrement: F64 }
-
-// Returns the starting point, followed by the point after each step.
-pub fn minimize(examples: [Example], targets: Targets, start: Line, max_steps: Size) -> List<Point>
-    fails Unfinished {
-  require not examples.is_empty(), start.is_finite()
-
-  claim if succeeds {
-    1 <= result.size <= max_steps + 1 and is_descent(examples, targets, result)
-  }
-
-  claim if succeeds {
-    is_near_minimum(examples, targets, result[result.size - 1].line)
-  }
-
-  claim if fails :out_of_precision { is_close_enough returned false }
-
-  scores = score_range(examples)
-  var path: List<Point> = [Point { line: start, loss: mean_loss(examples, targets, start) }]
-  loop {
-    // The steps so far are within the limit, and each has lowered the loss.
-    invariant 1 <= path.size <= max_steps + 1 and is_descent(examples, targets, path)
-    decreases max_steps + 1 - path.size
-
-    here = path[path.size - 1]
-    frame = scores.frame_for(here.line)
-    found = derivatives(examples, targets, here.line, frame)
-    step = newton_step(found, frame)
-    lower =
-      backtrack(examples, targets, here, step) else tilt(examples, targets, here, found, frame)
-    next = lower else {
-      if is_close_enough(step) { return path }
-      fail :out_of_precision
-    }
-
-    if path.size > max_steps { fail :out_of_steps }
-    path.push(next)
-  }
-}
-
-// Each point has a finite line and that line's true loss, which is lower than the one before.
-pub spec fn is_descent(examples: [Example], targets: Targets, path: [Point]) -> Bool {
-  (every point in path { is_true_point(examples, targets, point) })
-    and every i in 1..path.size { path[i].loss < path[i - 1].loss }
-}
-
-spec fn is_true_point(examples: [Example], targets: Targets, point: Point) -> Bool {
-  point.line.is_finite() and identical(point.loss, mean_loss(examples, targets, point.line))
-}
-
-// Newton's estimate puts the minimum within a tenth of a standard error. The numbers are written
-// out, so that a change to the code's constants doesn't change the rule with them.
-pub spec fn is_near_minimum(examples: [Example], targets: Targets, line: Line) -> Bool {
-  frame = score_range(examples).frame_for(line)
-  newton_step(derivatives(examples, targets, line, frame), frame).decrement <= 0.1 * 0.1
-}
-
-// Judges a line that the search didn't end at, by the same estimate.
-pub fn is_best(examples: [Example], targets: Targets, line: Line) -> Bool {
-  claim result == is_near_minimum(examples, targets, line)
-
-  frame = score_range(examples).frame_for(line)
-  is_close_enough(newton_step(derivatives(examples, targets, line, frame), frame))
-}
 
 // Judges a line from which no step lowers the loss.
 pub fn is_close_enough(step: Step) -> Bool {
@@ -126,79 +60,11 @@ pub fn newton_step(found: Derivatives, frame: Frame) -> Step {
 // can be as low as 1 / n^3 for n examples, when one far outlier sets the frame's unit.
 fn with_ridge(curvature: F64) -> F64 { curvature + (curvature * 1e-6).clamp(1e-40, 1e-12) }
 
-// Halves the step until it lowers the loss by enough. Returns none once the promised gain is too
-// small for the loss to show.
-fn backtrack(examples: [Example], targets: Targets, from: Point, step: Step) -> Point? {
-  claim if result is some(next) {
-    is_true_point(examples, targets, next) and next.loss < from.loss
-  }
-
-  var fraction = 1.0
-  for _ in 0..max_halvings {
-    promised = fraction * step.decrement / F64(examples.size)
-    if promised <= from.loss * F64.epsilon() { break }
-
-    line = from.line + step.frame.to_raw(step.change * fraction)
-    if line.is_finite() {
-      loss = mean_loss(examples, targets, line)
-      if loss < from.loss and from.loss - loss >= sufficient_share * promised {
-        return Point { line, loss }
-      }
-    }
-
-    fraction /= 2.0
-  }
-
-  none
-}
-
-// Turns the line downhill by a tenth of a standard error, and returns it if that lowers the loss.
-// A far outlier can supply nearly all of the curvature, which then vanishes a little further on, so
-// that Newton's steps look finished while the minimum is far away. The loss is convex, so if this
-// doesn't lower it, no longer turn would.
-fn tilt(
-  examples: [Example],
-  targets: Targets,
-  from: Point,
-  found: Derivatives,
-  frame: Frame,
-) -> Point? {
-  claim if result is some(next) {
-    is_true_point(examples, targets, next) and next.loss < from.loss
-  }
-
-  line = from.line + frame.to_raw(downhill_turn(found))
-  if not line.is_finite() { return none }
-  loss = mean_loss(examples, targets, line)
-  if loss < from.loss { Point { line, loss } } else { none }
-}
-
 // Returns the change that turns a line downhill by a tenth of a standard error.
 pub fn downhill_turn(found: Derivatives) -> Line {
   turn = turn_of(found)
   slope = -turn.gradient.sign() * tolerance / turn.curvature.sqrt()
   Line { slope, intercept: -turn.center * slope }
-}
-
-data ScoreRange { low: F64, high: F64 }
-
-fn score_range(examples: [Example]) -> ScoreRange {
-  var low = F64.infinity(), high = -F64.infinity()
-  for example in examples {
-    low = min(low, example.score)
-    high = max(high, example.score)
-  }
-
-  ScoreRange { low, high }
-}
-
-// The curvature comes from the scores near even odds, so that's where the origin goes. From an
-// origin that's far from them, the Hessian would look singular.
-fn ScoreRange.frame_for(self, line: Line) -> Frame {
-  if @low == @high { return Frame { origin: @low, unit: 1.0 } }
-
-  even_odds = if line.slope == 0.0 { @low } else { line.even_odds() }
-  Frame { origin: min(max(even_odds, @low), @high), unit: unit_for(@high - @low) }
 }
 
 // Returns a frame's unit for scores that are this far apart.

@@ -1,5 +1,5 @@
-// The log-loss of a weighted set, in forms that keep their digits at 10^12 cases. A plain fit has
-// no need of these, and its answers mustn't change, so it keeps those in loss.stet.
+// The log-loss of a weighted set, in forms that keep their digits at 10^12 cases. They round
+// differently from those in plain_loss.stet, so neither can stand in for the other.
 import math
 import extra/dual { Dual, Elementary }
 import ./loss { Derivatives, Frame, log_loss }

@@ -1,3 +1,4 @@
+import ./plain_loss
 import ./targets { ClassCounts, Example }
 import ./weights { count_cases }
 
@@ -19,8 +20,8 @@ test "the loss and its derivatives are those of the set written out in full" {
   })
 
   found = derivatives(sample, targets, here)
-  expected = loss.derivatives(full, targets, line, frame)
-  expect mean_loss(sample, targets, line).is_near(loss.mean_loss(full, targets, line), 1e-14)
+  expected = plain_loss.derivatives(full, targets, line, frame)
+  expect mean_loss(sample, targets, line).is_near(plain_loss.mean_loss(full, targets, line), 1e-14)
   expect found.gradient.slope.is_near(expected.gradient.slope, 1e-13)
   expect found.gradient.intercept.is_near(expected.gradient.intercept, 1e-13)
   expect found.hessian.slope.is_near(expected.hessian.slope, 1e-13)

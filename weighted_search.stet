@@ -1,8 +1,9 @@
-// Minimizes a weighted set's loss, by the steps of newton.stet.
+// Minimizes a weighted set's loss by Newton's method.
 //
-// That search stops where the mean loss can't show a gain. At 10^12 cases, this hides whole steps:
-// it would stop at a flat line whenever one light, far example supplies the curvature. So this one
-// judges a step by `gain`, and only rounds its line to a raw slope and intercept to report it.
+// The plain search stops where the mean loss can't show a gain. At 10^12 cases, that hides whole
+// steps: it would stop at a flat line whenever one light, far example supplies the curvature. So
+// this one differs in three ways. It judges a step by `gain`, it shortens a step by bisection and
+// not by halving, and it only rounds its line to a raw slope and intercept to report it.
 import ./loss { Frame }
 import ./newton {
   Point, Step, Unfinished, downhill_turn, is_close_enough, newton_step, sufficient_share, unit_for,
