@@ -13,19 +13,6 @@ pub fn log_loss<T: Elementary>(log_odds: T, target: F64) -> T {
   }
 }
 
-// Measures a score as (score - origin) / unit. Derivatives are taken in such a frame, since raw
-// scores that are huge, tiny or far from 0 would make the Hessian overflow, vanish or cancel out.
-// The unit is a power of two, so dividing by it is exact.
-pub data Frame { origin: F64, unit: F64 }
-
-// This divides first, since the difference of two scores may overflow.
-pub fn Frame.position(self, score: F64) -> F64 { score / @unit - @origin / @unit }
-
-// Converts a line over this frame's positions to the same line over raw scores.
-pub fn Frame.to_raw(self, line: Line) -> Line {
-  Line { slope: line.slope / @unit, intercept: line.intercept + line.slope * @position(0.0) }
-}
-
 // Second derivatives: twice by the slope, once by each parameter, and twice by the intercept.
 pub data Hessian { slope: F64, mixed: F64, intercept: F64 }
 

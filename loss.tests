@@ -1,8 +1,3 @@
-test "a line in a frame converts to the same line over raw scores" {
-  frame = Frame { origin: 10.0, unit: 4.0 }
-  expect frame.to_raw(Line { slope: 2.0, intercept: 1.0 }) == Line { slope: 0.5, intercept: -4.0 }
-}
-
 // In a large separated set, nearly all of the loss comes from terms like these.
 test "a tiny loss keeps its digits" {
   (log_odds, target) = each((-40.0, 0.0), (40.0, 1.0))

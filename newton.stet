@@ -1,6 +1,7 @@
 // Works out a Newton step from the loss's derivatives, and says when a line is close enough to the
 // minimum. The plain and the weighted search both use these.
-import ./loss { Derivatives, Frame }
+import ./frame { Frame }
+import ./loss { Derivatives }
 import ./sigmoid { Line }
 
 // A step has to gain at least this share of what the gradient promised (Armijo's condition).
@@ -65,10 +66,4 @@ pub fn downhill_turn(found: Derivatives) -> Line {
   turn = turn_of(found)
   slope = -turn.gradient.sign() * tolerance / turn.curvature.sqrt()
   Line { slope, intercept: -turn.center * slope }
-}
-
-// Returns a frame's unit for scores that are this far apart.
-pub fn unit_for(spread: F64) -> F64 {
-  (_, exponent) = min(spread, F64.max_value()).frexp()
-  F64(1).ldexp(exponent - 1)
 }

@@ -2,7 +2,8 @@
 // formulas in forms for 10^12 cases. They round differently, so neither can stand in for the other.
 import math
 import extra/dual { Dual }
-import ./loss { Derivatives, Frame, log_loss }
+import ./frame { Frame }
+import ./loss { Derivatives, log_loss }
 import ./sigmoid { Line }
 import ./targets { Example, Targets }
 

@@ -1,3 +1,4 @@
+import ./frame { raw_frame }
 import ./loss { Hessian }
 import ./targets { count_classes }
 
@@ -42,7 +43,7 @@ test "huge log-odds give a finite loss and finite derivatives" {
   expected = (1e6 * 3.0 / 4.0 + 0.5e6 * 2.0 / 3.0 + 3e6 / 4.0) / 3.0
   expect mean_loss(sample, targets, line).is_near(expected, 1e-6)
 
-  found = derivatives(sample, targets, line, Frame { origin: 0.0, unit: 1.0 })
+  found = derivatives(sample, targets, line, raw_frame)
   expect found.gradient.intercept.is_near(-3.0 / 4.0 + 2.0 / 3.0 + 1.0 / 4.0, 1e-12)
   expect found.hessian == Hessian { slope: 0.0, mixed: 0.0, intercept: 0.0 }
 }

@@ -1,8 +1,9 @@
 // Minimizes a plain set's loss by Newton's method, with backtracking. It judges each step by the
 // mean loss, and stops when that can't show a gain.
-import ./loss { Derivatives, Frame }
+import ./frame { Frame, ScoreRange, score_range }
+import ./loss { Derivatives }
 import ./newton {
-  Point, Step, Unfinished, downhill_turn, is_close_enough, newton_step, sufficient_share, unit_for,
+  Point, Step, Unfinished, downhill_turn, is_close_enough, newton_step, sufficient_share,
 }
 import ./plain_loss { derivatives, mean_loss }
 import ./sigmoid { Line }
@@ -26,7 +27,7 @@ pub fn minimize(examples: [Example], targets: Targets, start: Line, max_steps: S
 
   claim if fails :out_of_precision { is_close_enough returned false }
 
-  scores = score_range(examples)
+  scores = score_range(examples, e => e.score)
   var path: List<Point> = [Point { line: start, loss: mean_loss(examples, targets, start) }]
   loop {
     // The steps so far are within the limit, and each has lowered the loss.
@@ -34,7 +35,7 @@ pub fn minimize(examples: [Example], targets: Targets, start: Line, max_steps: S
     decreases max_steps + 1 - path.size
 
     here = path[path.size - 1]
-    frame = scores.frame_for(here.line)
+    frame = frame_for(scores, here.line)
     found = derivatives(examples, targets, here.line, frame)
     step = newton_step(found, frame)
     lower =
@@ -62,7 +63,7 @@ spec fn is_true_point(examples: [Example], targets: Targets, point: Point) -> Bo
 // Newton's estimate puts the minimum within a tenth of a standard error. The numbers are written
 // out, so that a change to the code's constants doesn't change the rule with them.
 pub spec fn is_near_minimum(examples: [Example], targets: Targets, line: Line) -> Bool {
-  frame = score_range(examples).frame_for(line)
+  frame = frame_for(score_range(examples, e => e.score), line)
   newton_step(derivatives(examples, targets, line, frame), frame).decrement <= 0.1 * 0.1
 }
 
@@ -70,7 +71,7 @@ pub spec fn is_near_minimum(examples: [Example], targets: Targets, line: Line) -
 pub fn is_best(examples: [Example], targets: Targets, line: Line) -> Bool {
   claim result == is_near_minimum(examples, targets, line)
 
-  frame = score_range(examples).frame_for(line)
+  frame = frame_for(score_range(examples, e => e.score), line)
   is_close_enough(newton_step(derivatives(examples, targets, line, frame), frame))
 }
 
@@ -121,25 +122,11 @@ fn tilt(
   if loss < from.loss { Point { line, loss } } else { none }
 }
 
-data ScoreRange { low: F64, high: F64 }
-
-fn score_range(examples: [Example]) -> ScoreRange {
-  var low = F64.infinity(), high = -F64.infinity()
-  for example in examples {
-    low = min(low, example.score)
-    high = max(high, example.score)
-  }
-
-  ScoreRange { low, high }
-}
-
 // The curvature comes from the scores near even odds, so that's where the origin goes. From an
 // origin that's far from them, the Hessian would look singular.
-fn ScoreRange.frame_for(self, line: Line) -> Frame {
-  if @low == @high { return Frame { origin: @low, unit: 1.0 } }
-
-  even_odds = if line.slope == 0.0 { @low } else { line.even_odds() }
-  Frame { origin: min(max(even_odds, @low), @high), unit: unit_for(@high - @low) }
+fn frame_for(scores: ScoreRange, line: Line) -> Frame {
+  even_odds = if line.slope == 0.0 { scores.low } else { line.even_odds() }
+  Frame { origin: min(max(even_odds, scores.low), scores.high), unit: scores.unit() }
 }
 
 // The best that can be done without the scores is to predict the mean target every time. This takes

@@ -1,3 +1,4 @@
+import ./frame { raw_frame }
 import ./targets { Fraction, count_classes }
 
 // The targets are 2/3 and 1/3, which a slope of ln 2 meets exactly.
@@ -6,13 +7,11 @@ const pair: List<Example> = [
   Example { score: 1.0, is_positive: true },
 ]
 
-const raw = Frame { origin: 0.0, unit: 1.0 }
-
 test "a step that overshoots is cut back" {
   targets = count_classes(pair).targets()
   line = Line { slope: 6.0, intercept: 0.0 }
   from = Point { line, loss: mean_loss(pair, targets, line) }
-  step = newton_step(derivatives(pair, targets, line, raw), raw)
+  step = newton_step(derivatives(pair, targets, line, raw_frame), raw_frame)
   expect mean_loss(pair, targets, line + step.change) > from.loss
 
   expect backtrack(pair, targets, from, step) is some(next)
@@ -45,7 +44,7 @@ test "a step is taken only if it gains a ten-thousandth of what it promised" {
   gain = (from.loss - mean_loss(pair, targets, change)) * F64(pair.size)
 
   (share, fraction) = each((1.01e-4, 1.0), (0.99e-4, 0.5))
-  step = Step { frame: raw, change, decrement: gain / share }
+  step = Step { frame: raw_frame, change, decrement: gain / share }
   expect backtrack(pair, targets, from, step) is some(next) and next.line == change * fraction
 }
 
@@ -54,24 +53,18 @@ test "a Newton step that overshoots to almost the same loss is cut back" {
   targets = count_classes(pair).targets()
   line = Line { slope: 2.33062, intercept: 0.0 }
   from = Point { line, loss: mean_loss(pair, targets, line) }
-  step = newton_step(derivatives(pair, targets, line, raw), raw)
+  step = newton_step(derivatives(pair, targets, line, raw_frame), raw_frame)
   expect mean_loss(pair, targets, line + step.change) < from.loss
   expect backtrack(pair, targets, from, step) is some(next)
     and next.line == line + step.change / 2.0
 }
 
 test "the frame's origin is the score of even odds, or the end of the range that's nearest to it" {
-  scores = score_range([3.0, 12.0, 2.0, 5.0].map(score => Example { score, is_positive: true }))
+  scores = score_range([3.0, 12.0, 2.0, 5.0], score => score)
   slope = each(2.0, -2.0)
   (even_odds, origin) = each((7.0, 7.0), (-50.0, 2.0), (50.0, 12.0))
   line = Line { slope, intercept: -slope * even_odds }
-  expect scores.frame_for(line) == Frame { origin, unit: 8.0 }
-}
-
-test "the range of scores needn't include 0" {
-  (low, high) = each((2.0, 3.0), (-3.0, -2.0))
-  examples = [high, low].map(score => Example { score, is_positive: true })
-  expect score_range(examples) == ScoreRange { low, high }
+  expect frame_for(scores, line) == Frame { origin, unit: 8.0 }
 }
 
 test "a step is cut back however far it overshoots" {
@@ -79,7 +72,12 @@ test "a step is cut back however far it overshoots" {
   line = Line { slope: 0.0, intercept: 0.0 }
   from = Point { line, loss: mean_loss(pair, targets, line) }
   huge = F64(1).ldexp(1023)
-  step = Step { frame: raw, change: Line { slope: huge, intercept: 0.0 }, decrement: huge / 3.0 }
+  step = Step {
+    frame: raw_frame,
+    change: Line { slope: huge, intercept: 0.0 },
+    decrement: huge / 3.0,
+  }
+
   expect backtrack(pair, targets, from, step) is some(next) and next.line.slope == 1.0
 }
 

@@ -2,7 +2,8 @@
 // differently from those in plain_loss.stet, so neither can stand in for the other.
 import math
 import extra/dual { Dual, Elementary }
-import ./loss { Derivatives, Frame, log_loss }
+import ./frame { Frame, raw_frame }
+import ./loss { Derivatives, log_loss }
 import ./sigmoid { Line }
 import ./targets { Targets }
 import ./weights { WeightedExample }
@@ -34,9 +35,7 @@ pub fn mean_loss(examples: [WeightedExample], targets: Targets, line: Line) -> F
 // A line over a frame's positions. Unlike one over raw scores, it loses no digits to their offset.
 pub data FramedLine { frame: Frame, line: Line }
 
-pub fn FramedLine.of(raw: Line) -> FramedLine {
-  FramedLine { frame: Frame { origin: 0.0, unit: 1.0 }, line: raw }
-}
+pub fn FramedLine.of(raw: Line) -> FramedLine { FramedLine { frame: raw_frame, line: raw } }
 
 // Rounds the line to one over raw scores. At a huge offset the intercept is coarse, but each of the
 // next few slopes rounds it differently, so this takes the one that's truest at the origin.

@@ -8,8 +8,6 @@ const sample: List<WeightedExample> = [
   WeightedExample { score: 3.0, is_positive: true, weight: 1 },
 ]
 
-const raw = Frame { origin: 0.0, unit: 1.0 }
-
 test "the loss and its derivatives are those of the set written out in full" {
   frame = Frame { origin: each(0.0, 1.5), unit: each(1.0, 4.0) }
   here = FramedLine { frame, line: Line { slope: each(0.0, 2.0, -0.7), intercept: each(0.0, 2.0) } }
@@ -34,7 +32,7 @@ test "a gain is the fall in the summed loss" {
   line = Line { slope: each(0.0, 2.0, -900.0), intercept: each(0.0, -1.0) }
   change = Line { slope: each(0.0, 0.3, -0.9, 800.0), intercept: each(0.0, 0.1, -40.0) }
   fall = 8.0 * (mean_loss(sample, targets, line) - mean_loss(sample, targets, line + change))
-  expect gain(sample, targets, FramedLine { frame: raw, line }, change).is_near(fall, 1e-11)
+  expect gain(sample, targets, FramedLine { frame: raw_frame, line }, change).is_near(fall, 1e-11)
 }
 
 test "the rate of gain is that of a tiny part of the change" {
@@ -57,7 +55,7 @@ fn pair(score: F64, weight: Int) -> List<WeightedExample> {
 test "a gain keeps its digits where the loss can't show it" {
   examples = pair(0.0, 500_000_000_000)
   targets = count_cases(examples).targets()
-  best = FramedLine { frame: raw, line: Line { slope: 0.0, intercept: 0.0 } }
+  best = FramedLine { frame: raw_frame, line: Line { slope: 0.0, intercept: 0.0 } }
   change = Line { slope: 0.0, intercept: 1e-10 }
   expect gain(examples, targets, best, change).is_near(-1.25e-9, 1e-13)
 }
@@ -72,7 +70,7 @@ test "a target near 1 keeps its digits" {
 test "a gain keeps its digits at log-odds that would round the change away" {
   examples = pair(1.0, 1)
   (slope, expected) = each((1e22, -4.0), (-1e22, 8.0))
-  from = FramedLine { frame: raw, line: Line { slope, intercept: 0.0 } }
+  from = FramedLine { frame: raw_frame, line: Line { slope, intercept: 0.0 } }
   change = Line { slope: 6.0, intercept: 0.0 }
   expect gain(examples, count_cases(examples).targets(), from, change).is_near(expected, 1e-14)
 }

@@ -4,9 +4,9 @@
 // steps: it would stop at a flat line whenever one light, far example supplies the curvature. So
 // this one differs in three ways. It judges a step by `gain`, it shortens a step by bisection and
 // not by halving, and it only rounds its line to a raw slope and intercept to report it.
-import ./loss { Frame }
+import ./frame { Frame, ScoreRange, score_range }
 import ./newton {
-  Point, Step, Unfinished, downhill_turn, is_close_enough, newton_step, sufficient_share, unit_for,
+  Point, Step, Unfinished, downhill_turn, is_close_enough, newton_step, sufficient_share,
 }
 import ./sigmoid { Line }
 import ./targets { ClassCounts, Targets }
@@ -82,7 +82,7 @@ pub spec fn is_descent(examples: [WeightedExample], targets: Targets, path: [Poi
 
 // Newton's estimate puts the minimum within a tenth of a standard error.
 pub spec fn is_near_minimum(examples: [WeightedExample], targets: Targets, line: Line) -> Bool {
-  here = centered(examples, FramedLine.of(line))
+  here = centered(examples, score_range(examples, e => e.score), FramedLine.of(line))
   newton_step(derivatives(examples, targets, here), here.frame).decrement <= 0.1 * 0.1
 }
 
@@ -91,7 +91,7 @@ pub fn is_best(examples: [WeightedExample], targets: Targets, line: Line) -> Boo
   claim result == (line.is_finite() and is_near_minimum(examples, targets, line))
 
   if not line.is_finite() { return false }
-  here = centered(examples, FramedLine.of(line))
+  here = centered(examples, score_range(examples, e => e.score), FramedLine.of(line))
   is_close_enough(newton_step(derivatives(examples, targets, here), here.frame))
 }
 
@@ -116,6 +116,7 @@ fn search(
       and point_below.calls.size == next_change.calls.size
   }
 
+  scores = score_range(examples, e => e.score)
   var path: List<Point> = [Point { line: start, loss: mean_loss(examples, targets, start) }]
   var here = FramedLine.of(start), line = start, unseen = 0
   loop {
@@ -124,7 +125,7 @@ fn search(
     invariant point_below.calls.count(call => call.result is some(none)) == unseen
     decreases max_steps + 1 - path.size + max_unseen_steps - unseen
 
-    here = centered(examples, here)
+    here = centered(examples, scores, here)
     change = next_change(examples, targets, here) else return (path, line)
     here.line += change
     line = here.to_raw()
@@ -186,12 +187,9 @@ fn follow(examples: [WeightedExample], targets: Targets, here: FramedLine, step:
 
 // Returns the same line, measured from the example that has the most curvature. From anywhere else,
 // the rounding of one heavy example's curvature could swamp that of all the light ones.
-fn centered(examples: [WeightedExample], here: FramedLine) -> FramedLine {
-  var low = F64.infinity(), high = -F64.infinity()
+fn centered(examples: [WeightedExample], scores: ScoreRange, here: FramedLine) -> FramedLine {
   var origin = 0.0, most = -F64.infinity()
   for example in examples {
-    low = min(low, example.score)
-    high = max(high, example.score)
     log_curvature = F64(example.weight).ln() - here.at(example.score).abs()
     if log_curvature > most {
       origin = example.score
@@ -199,7 +197,7 @@ fn centered(examples: [WeightedExample], here: FramedLine) -> FramedLine {
     }
   }
 
-  frame = Frame { origin, unit: if low == high { 1.0 } else { unit_for(high - low) } }
+  frame = Frame { origin, unit: scores.unit() }
   slope = here.line.slope * (frame.unit / here.frame.unit)
   FramedLine { frame, line: Line { slope, intercept: here.at(origin) } }
 }
