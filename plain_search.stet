@@ -27,7 +27,7 @@ pub fn minimize(examples: [Example], targets: Targets, start: Line, max_steps: S
 
   claim if fails :out_of_precision { is_close_enough returned false }
 
-  scores = score_range(examples, e => e.score)
+  scores = range_of(examples)
   var path: List<Point> = [Point { line: start, loss: mean_loss(examples, targets, start) }]
   loop {
     // The steps so far are within the limit, and each has lowered the loss.
@@ -63,7 +63,7 @@ spec fn is_true_point(examples: [Example], targets: Targets, point: Point) -> Bo
 // Newton's estimate puts the minimum within a tenth of a standard error. The numbers are written
 // out, so that a change to the code's constants doesn't change the rule with them.
 pub spec fn is_near_minimum(examples: [Example], targets: Targets, line: Line) -> Bool {
-  frame = frame_for(score_range(examples, e => e.score), line)
+  frame = frame_for(range_of(examples), line)
   newton_step(derivatives(examples, targets, line, frame), frame).decrement <= 0.1 * 0.1
 }
 
@@ -71,7 +71,7 @@ pub spec fn is_near_minimum(examples: [Example], targets: Targets, line: Line) -
 pub fn is_best(examples: [Example], targets: Targets, line: Line) -> Bool {
   claim result == is_near_minimum(examples, targets, line)
 
-  frame = frame_for(score_range(examples, e => e.score), line)
+  frame = frame_for(range_of(examples), line)
   is_close_enough(newton_step(derivatives(examples, targets, line, frame), frame))
 }
 
@@ -121,6 +121,8 @@ fn tilt(
   loss = mean_loss(examples, targets, line)
   if loss < from.loss { Point { line, loss } } else { none }
 }
+
+fn range_of(examples: [Example]) -> ScoreRange { score_range(examples, e => e.score) }
 
 // The curvature comes from the scores near even odds, so that's where the origin goes. From an
 // origin that's far from them, the Hessian would look singular.

@@ -11,6 +11,7 @@ import ./newton {
 import ./sigmoid { Line }
 import ./targets { ClassCounts, Targets }
 import ./weighted_loss { FramedLine, derivatives, gain, mean_loss, rate_of_gain }
+import ./weighted_step_log { StepLog, max_uncounted }
 import ./weights { WeightedExample }
 
 // A smaller gain in the summed loss is worth under 1e-8 standard errors, and may be only rounding.
@@ -26,14 +27,7 @@ const level_share = 0.1
 // This is enough to bisect a step down to the last digit of an F64.
 const max_tries = 64
 
-// Steps that the mean loss can't show aren't reported, so they don't count against `max_steps`.
-const max_unseen_steps = 100
-
-// A mean loss can fall by this share through rounding alone. If that counted as a step, the search
-// could end above it, and the best line couldn't then be reported.
-const loss_rounding = 16.0 * F64.epsilon()
-
-// Returns the starting point, followed by the point after each step that the mean loss shows.
+// Returns the starting point, followed by the point after each counted step.
 pub fn minimize(
   examples: [WeightedExample],
   targets: Targets,
@@ -53,24 +47,16 @@ pub fn minimize(
   claim if fails :out_of_precision { is_best returned false }
   claim before search(max_steps: limit) { limit == max_steps }
 
-  var (path, best) = search(examples, targets, start, max_steps)
+  var (steps, best) = search(examples, targets, start, max_steps)
   if not is_best(examples, targets, best) { fail :out_of_precision }
 
-  // Any unseen steps at the end are reported as part of the last step, or as one more. No step is
-  // ever dropped, since a lower limit has already refused the fit for it.
-  end = Point { line: best, loss: mean_loss(examples, targets, best) }
-  last = path.size - 1
-  if end.loss < path[last].loss {
-    if path.size > max_steps { fail :out_of_steps }
-    path.push(end)
-  } else if last > 0 and end.loss < path[last - 1].loss {
-    path[last] = end
-  } else if not is_best(examples, targets, path[last].line) {
-    // The end can't be reported, so the last point had to do.
+  // If the path can't end at the best line, its own last line has to be good enough.
+  ends_at_best = steps.end_at(point_at(examples, targets, best))
+  if not ends_at_best and not is_best(examples, targets, steps.last().line) {
     fail :out_of_precision
   }
 
-  path
+  steps.path
 }
 
 // Each point has a finite line and that line's true loss, which is lower than the one before.
@@ -82,7 +68,7 @@ pub spec fn is_descent(examples: [WeightedExample], targets: Targets, path: [Poi
 
 // Newton's estimate puts the minimum within a tenth of a standard error.
 pub spec fn is_near_minimum(examples: [WeightedExample], targets: Targets, line: Line) -> Bool {
-  here = centered(examples, score_range(examples, e => e.score), FramedLine.of(line))
+  here = centered(examples, range_of(examples), FramedLine.of(line))
   newton_step(derivatives(examples, targets, here), here.frame).decrement <= 0.1 * 0.1
 }
 
@@ -91,59 +77,50 @@ pub fn is_best(examples: [WeightedExample], targets: Targets, line: Line) -> Boo
   claim result == (line.is_finite() and is_near_minimum(examples, targets, line))
 
   if not line.is_finite() { return false }
-  here = centered(examples, score_range(examples, e => e.score), FramedLine.of(line))
+  here = centered(examples, range_of(examples), FramedLine.of(line))
   is_close_enough(newton_step(derivatives(examples, targets, here), here.frame))
 }
 
-// Takes steps until none gains anything. Returns the starting point and those after the steps that
-// count, and the line where it ended.
+// Takes steps until none gains anything. Returns the log of those, and the line where they ended.
 fn search(
   examples: [WeightedExample],
   targets: Targets,
   start: Line,
   max_steps: Size,
-) -> (List<Point>, Line) fails Unfinished {
+) -> (StepLog, Line) fails Unfinished {
   require start.is_finite()
 
   claim if succeeds {
-    1 <= result.0.size <= max_steps + 1 and is_descent(examples, targets, result.0)
+    result.0.max_steps == max_steps and is_descent(examples, targets, result.0.path)
   }
 
-  // No step is begun once more than `max_steps` have counted, or more than 100 haven't.
+  // No step is begun once more than `max_steps` are counted, or more than 100 are uncounted.
   claim before next_change {
-    point_below.calls.count(call => call.result is some(some(_))) <= max_steps
-      and point_below.calls.count(call => call.result is some(none)) <= 100
-      and point_below.calls.size == next_change.calls.size
+    StepLog.add_counted.calls.size <= max_steps
+      and StepLog.add_uncounted.calls.size <= 100
+      and StepLog.add_counted.calls.size + StepLog.add_uncounted.calls.size
+        == next_change.calls.size
   }
 
-  scores = score_range(examples, e => e.score)
-  var path: List<Point> = [Point { line: start, loss: mean_loss(examples, targets, start) }]
-  var here = FramedLine.of(start), line = start, unseen = 0
+  scores = range_of(examples)
+  var steps = StepLog.new(point_at(examples, targets, start), max_steps)
+  var here = FramedLine.of(start), line = start
   loop {
-    invariant 1 <= path.size <= max_steps + 1 and is_descent(examples, targets, path)
-    invariant point_below.calls.count(call => call.result is some(some(_))) == path.size - 1
-    invariant point_below.calls.count(call => call.result is some(none)) == unseen
-    decreases max_steps + 1 - path.size + max_unseen_steps - unseen
+    invariant steps.max_steps == max_steps and is_descent(examples, targets, steps.path)
+    invariant StepLog.add_counted.calls.size == steps.path.size - 1
+    invariant StepLog.add_uncounted.calls.size == steps.uncounted
+    decreases max_steps + 1 - steps.path.size + max_uncounted - steps.uncounted
 
     here = centered(examples, scores, here)
-    change = next_change(examples, targets, here) else return (path, line)
+    change = next_change(examples, targets, here) else return (steps, line)
     here.line += change
     line = here.to_raw()
-    if point_below(examples, targets, line, path[path.size - 1].loss) is some(point) {
-      if path.size > max_steps { fail :out_of_steps }
-      path.push(point)
-    } else {
-      if unseen == max_unseen_steps { fail :out_of_steps }
-      unseen += 1
-    }
+    steps.add(if line.is_finite() { point_at(examples, targets, line) } else { none })
   }
 }
 
-// Returns the line with its mean loss, if that's visibly below the last one.
-fn point_below(examples: [WeightedExample], targets: Targets, line: Line, last: F64) -> Point? {
-  if not line.is_finite() { return none }
-  loss = mean_loss(examples, targets, line)
-  if loss < last and last - loss > last * loss_rounding { Point { line, loss } } else { none }
+fn point_at(examples: [WeightedExample], targets: Targets, line: Line) -> Point {
+  Point { line, loss: mean_loss(examples, targets, line) }
 }
 
 // Follows a Newton step, or else tilts the line, as a plain fit does.
@@ -184,6 +161,8 @@ fn follow(examples: [WeightedExample], targets: Targets, here: FramedLine, step:
 
   chosen
 }
+
+fn range_of(examples: [WeightedExample]) -> ScoreRange { score_range(examples, e => e.score) }
 
 // Returns the same line, measured from the example that has the most curvature. From anywhere else,
 // the rounding of one heavy example's curvature could swamp that of all the light ones.
