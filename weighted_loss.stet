@@ -82,6 +82,9 @@ pub fn gain(examples: [WeightedExample], targets: Targets, from: FramedLine, cha
   math.sum_of(examples, example => {
     OtherLabel { sign, target } = other_label(example, targets)
     (start, rise) = (sign * from.at(example.score), sign * shift.at(example.score))
+
+    // The first flip chose the label, and this one makes the log-odds negative, as `case_gain`
+    // needs. Negating them and taking the target from 1 leaves the loss as it was.
     each_case = if start > 0.0 {
       case_gain(-start, -rise, 1.0 - target)
     } else {
@@ -92,8 +95,9 @@ pub fn gain(examples: [WeightedExample], targets: Targets, from: FramedLine, cha
   })
 }
 
-// The loss is ln(1 + e^z) - target * z. The second term's change is taken straight from the rise,
-// which a huge z would round away, and the first term is small for log-odds that aren't positive.
+// The loss at log-odds z is ln(1 + e^z) - target * z. The second term's change is taken straight
+// from the rise, which a huge z would round away. The first term would round it away too if z were
+// large and positive, so z mustn't be above 0.
 fn case_gain(log_odds: F64, rise: F64, target: F64) -> F64 {
   growth = if rise.abs() < 1.0 {
     (rise.expm1() / (1.0 + (-log_odds).exp())).log1p()

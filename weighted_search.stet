@@ -123,43 +123,74 @@ fn point_at(examples: [WeightedExample], targets: Targets, line: Line) -> Point 
   Point { line, loss: mean_loss(examples, targets, line) }
 }
 
-// Follows a Newton step, or else tilts the line, as a plain fit does.
+// Returns part of a Newton step, or else a tilt, for the reason that the plain search's `tilt`
+// gives. Returns none if neither gains anything.
 fn next_change(examples: [WeightedExample], targets: Targets, here: FramedLine) -> Line? {
   found = derivatives(examples, targets, here)
   step = newton_step(found, here.frame)
-  if follow(examples, targets, here, step) is some(change) { return change }
+  if part_to_take(examples, targets, here, step) is some(change) { return change }
 
   turn = downhill_turn(found)
   if gain(examples, targets, here, turn) > min_gain { turn } else { none }
 }
 
-// Returns a part of the step that makes real progress: it gains a good share of the decrement, or
-// ends where the loss levels out. One that merely gains could jump a narrow valley, whose curvature
-// can't be seen from either side, and the steps would then cross it back and forth.
-fn follow(examples: [WeightedExample], targets: Targets, here: FramedLine, step: Step) -> Line? {
-  var too_short = min_gain / step.decrement, too_long = 1.0
-  var fraction = 1.0, chosen: Line? = none
-  for _ in 0..max_tries {
-    if not (too_long - too_short) * step.decrement > min_gain { break }
+// Searches for a part of the step that's good enough. Failing that, it settles for the last one
+// that gained its share, and returns none if no part did.
+fn part_to_take(
+  examples: [WeightedExample],
+  targets: Targets,
+  here: FramedLine,
+  step: Step,
+) -> Line? {
+  var bracket = Bracket { too_short: min_gain / step.decrement, too_long: 1.0 }
+  var fallback: Line? = none
+  for attempt in 0..max_tries {
+    if not bracket.width() * step.decrement > min_gain { break }
 
-    change = step.change * fraction
-    gained = gain(examples, targets, here, change)
-    if gained >= good_share * step.decrement { return change }
-    if gained >= sufficient_share * fraction * step.decrement {
-      chosen = change
-      there = FramedLine { ..here, line: here.line + change }
-      rate = rate_of_gain(examples, targets, there, step.change)
-      if rate.abs() <= level_share * step.decrement { break }
-      if rate > 0.0 { too_short = fraction } else { too_long = fraction }
-    } else {
-      too_long = fraction
-    }
-
-    // A step can be 1e50 times too long, so this tries 1/2, 1/8, 1/128 and so on, and then bisects.
-    fraction = max(too_long * too_long / 2.0, (too_short * too_long).sqrt())
+    fraction = if attempt == 0 { 1.0 } else { bracket.next_fraction() }
+    trial = try_fraction(examples, targets, here, step, fraction)
+    if trial is :good_enough { return step.change * fraction }
+    if trial is not :gains_too_little { fallback = step.change * fraction }
+    if trial is :falls_short { bracket.too_short = fraction } else { bracket.too_long = fraction }
   }
 
-  chosen
+  fallback
+}
+
+// The fractions of a step between which the search goes on.
+data Bracket { too_short: F64, too_long: F64 }
+
+fn Bracket.width(self) -> F64 { @too_long - @too_short }
+
+// A step can be 1e50 times too long, so this tries 1/2, 1/8, 1/128 and so on, and then bisects.
+fn Bracket.next_fraction(self) -> F64 {
+  max(@too_long * @too_long / 2.0, (@too_short * @too_long).sqrt())
+}
+
+type Trial =
+  | good_enough       // It gains a good share of the decrement, or ends where the loss levels out.
+  | falls_short       // It gains its share, but the loss is still falling steeply.
+  | overshoots        // It gains its share, but the loss is rising steeply again.
+  | gains_too_little  // It went so far that it misses Armijo's condition.
+
+// Merely gaining isn't good enough. Such a step could jump a narrow valley, whose curvature can't
+// be seen from either side, and the steps would then cross it back and forth.
+fn try_fraction(
+  examples: [WeightedExample],
+  targets: Targets,
+  here: FramedLine,
+  step: Step,
+  fraction: F64,
+) -> Trial {
+  change = step.change * fraction
+  gained = gain(examples, targets, here, change)
+  if gained >= good_share * step.decrement { return :good_enough }
+  if not gained >= sufficient_share * fraction * step.decrement { return :gains_too_little }
+
+  there = FramedLine { ..here, line: here.line + change }
+  rate = rate_of_gain(examples, targets, there, step.change)
+  if rate.abs() <= level_share * step.decrement { return :good_enough }
+  if rate > 0.0 { :falls_short } else { :overshoots }
 }
 
 fn range_of(examples: [WeightedExample]) -> ScoreRange { score_range(examples, e => e.score) }
