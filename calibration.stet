@@ -8,25 +8,27 @@ pub module
 
 must only panic explicitly
 
+import ./fit_errors
 import ./newton { Point, max_loss_added }
 import ./plain_loss
 import ./plain_search
+import ./plain_set
 import ./rounding { Places, rounded_line }
 import ./sigmoid { Line }
-import ./targets { count_classes }
+import ./targets
 import ./weighted_loss
 import ./weighted_search
-import ./weights { cases_with, count_cases, is_verdict }
+import ./weighted_set { CheckedSet, cases_with, is_verdict }
 
+pub type Example = plain_set.Example
+pub type WeightedExample = weighted_set.WeightedExample
 pub type Count = targets.Count
-
-pub type Example = targets.Example
-pub type WeightedExample = weights.WeightedExample
-pub type WeightedFitError = weights.WeightedFitError
 pub type ClassCounts = targets.ClassCounts
 pub type Fraction = targets.Fraction
 pub type Targets = targets.Targets
 pub type Sigmoid = sigmoid.Sigmoid
+pub type FitError = fit_errors.FitError
+pub type WeightedFitError = fit_errors.WeightedFitError
 pub type ParameterNotFinite = sigmoid.ParameterNotFinite
 pub type ScoreIsNan = sigmoid.ScoreIsNan
 pub type MoveError = sigmoid.MoveError
@@ -50,26 +52,6 @@ pub fn Fit.base_rate(self) -> F64 {
   claim 0.0 < result < 1.0
 
   F64(@counts.positives) / F64(@counts.positives + @counts.negatives)
-}
-
-pub type FitError =
-  | score_not_finite(Size)  // Holds the index of the first such example.
-  | no_positives
-  | no_negatives
-  | out_of_steps
-  | out_of_precision
-
-FitError is Shown {
-  fn text(self) -> Text {
-    match self {
-      :score_not_finite(index) => "the score at index {index} isn't finite"
-      :no_positives => "there are no positive examples"
-      :no_negatives => "there are no negative examples"
-      :out_of_steps => "the fit needs more steps than max_steps allows"
-      :out_of_precision =>
-        "the scores are too close together for an F64 slope and intercept: shift or rescale them"
-    }
-  }
 }
 
 // Finds the sigmoid with the lowest log-loss on these examples. Most fits take under 10 steps.
@@ -119,17 +101,7 @@ pub fn fit(examples: [Example], max_steps: Size = 100) -> Fit fails FitError {
   claim if fails :out_of_precision { plain_search.minimize failed :out_of_precision }
   claim if fails :out_of_steps { plain_search.minimize failed :out_of_steps }
 
-  if examples.find_where(e => not e.score.is_finite()) is some(index) {
-    fail :score_not_finite(index)
-  }
-
-  counts = count_classes(examples) catch e {
-    fail match e {
-      :no_positives => FitError.no_positives
-      :no_negatives => FitError.no_negatives
-    }
-  }
-
+  counts = plain_set.check(examples)
   start = plain_search.best_flat_line(counts)
   path = plain_search.minimize(examples, counts.targets(), start, max_steps) catch e {
     fail match e {
@@ -146,7 +118,7 @@ pub fn fit(examples: [Example], max_steps: Size = 100) -> Fit fails FitError {
 // refused as soon as more than `max_steps` steps have visibly lowered the loss.
 pub fn fit_weighted(examples: [WeightedExample], max_steps: Size = 100) -> Fit
     fails WeightedFitError {
-  spec counted = examples.filter(e => e.weight > 0)
+  spec kept = examples.filter(e => e.weight > 0)
 
   claim terminates
   claim if fails refusal { is_verdict(examples, refusal) }
@@ -167,12 +139,12 @@ pub fn fit_weighted(examples: [WeightedExample], max_steps: Size = 100) -> Fit
     identical(result.loss, result.losses[result.steps])
       and identical(
         result.loss,
-        weighted_loss.mean_loss(counted, result.targets, result.mapping.line()),
+        weighted_loss.mean_loss(kept, result.targets, result.mapping.line()),
       )
   }
 
   claim if succeeds {
-    weighted_search.is_near_minimum(counted, result.targets, result.mapping.line())
+    weighted_search.is_near_minimum(kept, result.targets, result.mapping.line())
   }
 
   // The search gets all of the steps that the caller allows, and its reason for stopping is kept.
@@ -180,8 +152,11 @@ pub fn fit_weighted(examples: [WeightedExample], max_steps: Size = 100) -> Fit
   claim if fails :out_of_precision { weighted_search.minimize failed :out_of_precision }
   claim if fails :out_of_steps { weighted_search.minimize failed :out_of_steps }
 
-  counts = count_cases(examples)
-  kept = examples.filter(e => e.weight > 0)
+  fit_checked(weighted_set.check(examples), max_steps)
+}
+
+fn fit_checked(set: CheckedSet, max_steps: Size) -> Fit fails WeightedFitError {
+  CheckedSet { counts, kept } = set
   start = weighted_search.best_flat_line(counts)
   path = weighted_search.minimize(kept, counts.targets(), start, max_steps) catch e {
     fail match e {
@@ -228,7 +203,7 @@ pub fn fit_rounded(examples: [Example], places: Int, max_steps: Size = 100) -> F
 // Returns what `fit_weighted` does, rounded as by `fit_rounded`.
 pub fn fit_weighted_rounded(examples: [WeightedExample], places: Int, max_steps: Size = 100) -> Fit
     fails PlacesError | WeightedFitError {
-  spec counted = examples.filter(e => e.weight > 0)
+  spec kept = examples.filter(e => e.weight > 0)
 
   claim terminates
   claim (fails :places_out_of_range) == not 0 <= places <= 12
@@ -238,8 +213,8 @@ pub fn fit_weighted_rounded(examples: [WeightedExample], places: Int, max_steps:
 
   claim if 0 <= places <= 12 and fit_weighted(examples, max_steps) returns usual {
     line = rounded_line(usual.mapping.line(), places)
-    loss = weighted_loss.mean_loss(counted, usual.targets, line)
-    if weighted_search.is_near_minimum(counted, usual.targets, line) and is_as_good(loss, usual) {
+    loss = weighted_loss.mean_loss(kept, usual.targets, line)
+    if weighted_search.is_near_minimum(kept, usual.targets, line) and is_as_good(loss, usual) {
       succeeds and identical(result, Fit { ..usual, mapping: line.to_sigmoid(), loss })
     } else {
       fails :too_few_places
@@ -247,16 +222,16 @@ pub fn fit_weighted_rounded(examples: [WeightedExample], places: Int, max_steps:
   }
 
   claim if succeeds {
-    identical(result.loss, weighted_loss.mean_loss(counted, result.targets, result.mapping.line()))
-      and weighted_search.is_near_minimum(counted, result.targets, result.mapping.line())
+    identical(result.loss, weighted_loss.mean_loss(kept, result.targets, result.mapping.line()))
+      and weighted_search.is_near_minimum(kept, result.targets, result.mapping.line())
   }
 
   wanted = Places.of(places) else fail PlacesError.places_out_of_range
-  usual = fit_weighted(examples, max_steps)
+  set = weighted_set.check(examples)
+  usual = fit_checked(set, max_steps)
   line = rounded_line(usual.mapping.line(), wanted)
-  kept = examples.filter(e => e.weight > 0)
-  if not weighted_search.is_best(kept, usual.targets, line) { fail PlacesError.too_few_places }
-  usual.rounded_to(line, weighted_loss.mean_loss(kept, usual.targets, line))
+  if not weighted_search.is_best(set.kept, usual.targets, line) { fail PlacesError.too_few_places }
+  usual.rounded_to(line, weighted_loss.mean_loss(set.kept, usual.targets, line))
 }
 
 // This mean loss is within a tenth of a standard error's worth of the usual fit's. The numbers are

@@ -4,8 +4,9 @@ import math
 import extra/dual { Dual }
 import ./frame { Frame }
 import ./loss { Derivatives, log_loss }
+import ./plain_set { Example }
 import ./sigmoid { Line }
-import ./targets { Example, Targets }
+import ./targets { Targets }
 
 fn target_for(example: Example, targets: Targets) -> F64 {
   if example.is_positive { targets.positive.value() } else { targets.negative.value() }

@@ -1,6 +1,5 @@
 import ./frame { raw_frame }
 import ./loss { Hessian }
-import ./targets { count_classes }
 
 // The targets are 3/4 and 1/3.
 const sample: List<Example> = [
@@ -27,7 +26,7 @@ test "the loss and its derivatives match the textbook's formulas" {
     hessian.intercept += p * (1.0 - p)
   }
 
-  targets = count_classes(sample).targets()
+  targets = plain_set.check(sample).targets()
   found = derivatives(sample, targets, line, frame)
   expect mean_loss(sample, targets, line).is_near(loss / 3.0, 1e-12)
   expect found.gradient.slope.is_near(gradient.slope, 1e-12)
@@ -38,7 +37,7 @@ test "the loss and its derivatives match the textbook's formulas" {
 }
 
 test "huge log-odds give a finite loss and finite derivatives" {
-  targets = count_classes(sample).targets()
+  targets = plain_set.check(sample).targets()
   line = Line { slope: 1e6, intercept: 0.0 }
   expected = (1e6 * 3.0 / 4.0 + 0.5e6 * 2.0 / 3.0 + 3e6 / 4.0) / 3.0
   expect mean_loss(sample, targets, line).is_near(expected, 1e-6)
@@ -50,7 +49,7 @@ test "huge log-odds give a finite loss and finite derivatives" {
 
 // A plain sum would be off by thousands of epsilons here, and would hide the last steps of a fit.
 test "the mean loss doesn't drift as the set grows" {
-  targets = count_classes(sample).targets()
+  targets = plain_set.check(sample).targets()
   line = Line { slope: 0.7, intercept: -0.3 }
   many = List.filled_by(30_000, i => sample[i % 3])
   expect mean_loss(many, targets, line).is_near(mean_loss(sample, targets, line), F64.epsilon())

@@ -6,8 +6,9 @@ import ./newton {
   Point, Step, Unfinished, downhill_turn, is_close_enough, newton_step, sufficient_share,
 }
 import ./plain_loss { derivatives, mean_loss }
+import ./plain_set { Example }
 import ./sigmoid { Line }
-import ./targets { ClassCounts, Example, Targets }
+import ./targets { ClassCounts, Targets }
 
 // After this many halvings, an F64 of 1 has become 0.
 const max_halvings = 1075

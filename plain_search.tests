@@ -1,5 +1,5 @@
 import ./frame { raw_frame }
-import ./targets { Fraction, count_classes }
+import ./targets { Fraction }
 
 // The targets are 2/3 and 1/3, which a slope of ln 2 meets exactly.
 const pair: List<Example> = [
@@ -8,7 +8,7 @@ const pair: List<Example> = [
 ]
 
 test "a step that overshoots is cut back" {
-  targets = count_classes(pair).targets()
+  targets = plain_set.check(pair).targets()
   line = Line { slope: 6.0, intercept: 0.0 }
   from = Point { line, loss: mean_loss(pair, targets, line) }
   step = newton_step(derivatives(pair, targets, line, raw_frame), raw_frame)
@@ -21,14 +21,14 @@ test "a step that overshoots is cut back" {
 
 test "the minimum is reached from far away, even where there's no curvature" {
   start = Line { slope: each(0.0, 6.0, -40.0, 5000.0), intercept: each(0.0, -30.0, 900.0) }
-  path = minimize(pair, count_classes(pair).targets(), start, 100)
+  path = minimize(pair, plain_set.check(pair).targets(), start, 100)
   end = path[path.size - 1].line
   expect end.slope.is_near(F64(2).ln(), 1e-7) and end.intercept.is_near(0.0, 1e-7)
   for i in 1..path.size { expect path[i].loss < path[i - 1].loss }
 }
 
 test "the limit on steps is exact" {
-  targets = count_classes(pair).targets()
+  targets = plain_set.check(pair).targets()
   start = Line { slope: 0.0, intercept: 0.0 }
   steps = minimize(pair, targets, start, 100).size - 1
   expect minimize(pair, targets, start, steps).size == steps + 1
@@ -37,7 +37,7 @@ test "the limit on steps is exact" {
 
 // The step is real, but its promise is made up, so that its gain is just the share that's wanted.
 test "a step is taken only if it gains a ten-thousandth of what it promised" {
-  targets = count_classes(pair).targets()
+  targets = plain_set.check(pair).targets()
   line = Line { slope: 0.0, intercept: 0.0 }
   from = Point { line, loss: mean_loss(pair, targets, line) }
   change = Line { slope: 1.2, intercept: 0.0 }
@@ -50,7 +50,7 @@ test "a step is taken only if it gains a ten-thousandth of what it promised" {
 
 // From this slope, a full step lands on the far side of the minimum, and only just lower.
 test "a Newton step that overshoots to almost the same loss is cut back" {
-  targets = count_classes(pair).targets()
+  targets = plain_set.check(pair).targets()
   line = Line { slope: 2.33062, intercept: 0.0 }
   from = Point { line, loss: mean_loss(pair, targets, line) }
   step = newton_step(derivatives(pair, targets, line, raw_frame), raw_frame)
@@ -68,7 +68,7 @@ test "the frame's origin is the score of even odds, or the end of the range that
 }
 
 test "a step is cut back however far it overshoots" {
-  targets = count_classes(pair).targets()
+  targets = plain_set.check(pair).targets()
   line = Line { slope: 0.0, intercept: 0.0 }
   from = Point { line, loss: mean_loss(pair, targets, line) }
   huge = F64(1).ldexp(1023)

@@ -4,7 +4,7 @@ import ./calibration {
 }
 import ./logistic { logistic_rises }
 import ./sigmoid { Sigmoid, follows_slope }
-import ./weights { cases_with }
+import ./weighted_set { cases_with }
 
 // The mapping follows the sign of its slope, for any two scores.
 pub fn is_monotone(sigmoid: Sigmoid, low: F64, high: F64) -> Bool {

@@ -1,7 +1,4 @@
-// Counts the two classes, and works out the softened targets that the fit trains against.
-
-// A classifier's raw score for one held-out case, and that case's true label.
-pub data Example { score: F64, is_positive: Bool }
+// The softened targets that a fit trains against, which follow from the size of each class.
 
 // The upper limit is the most items that a list can hold.
 pub type Count = Int where 1 <= it <= 1 << 48
@@ -12,22 +9,6 @@ pub data Fraction { numerator: Int, denominator: Int }
 
 // What the fit aims for in place of 1 and 0.
 pub data Targets { positive: Fraction, negative: Fraction }
-
-pub type MissingClass = no_positives | no_negatives
-
-pub fn count_classes(examples: [Example]) -> ClassCounts fails MissingClass {
-  claim succeeds == (examples.any(e => e.is_positive) and examples.any(e => not e.is_positive))
-  claim if succeeds {
-    result.positives == examples.count(e => e.is_positive)
-      and result.negatives == examples.count(e => not e.is_positive)
-      and result.positives + result.negatives == examples.size
-  }
-
-  positives = examples.count(e => e.is_positive)
-  if positives == 0 { fail :no_positives }
-  if positives == examples.size { fail :no_negatives }
-  ClassCounts { positives, negatives: examples.size - positives }
-}
 
 // Platt's targets. Each class is treated as if it had one more example of each label.
 pub fn ClassCounts.targets(self) -> Targets {

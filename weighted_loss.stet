@@ -6,7 +6,7 @@ import ./frame { Frame, raw_frame }
 import ./loss { Derivatives, log_loss }
 import ./sigmoid { Line }
 import ./targets { Targets }
-import ./weights { WeightedExample }
+import ./weighted_set { WeightedExample }
 
 // An example's loss is worked out for the label that it doesn't have, whose target is tiny. As an
 // F64, a target that's within 1e-12 of 1 would hold only four digits of that gap.

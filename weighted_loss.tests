@@ -1,6 +1,5 @@
 import ./plain_loss
-import ./targets { ClassCounts, Example }
-import ./weights { count_cases }
+import ./plain_set { Example }
 
 const sample: List<WeightedExample> = [
   WeightedExample { score: -1.0, is_positive: true, weight: 2 },
@@ -12,7 +11,7 @@ test "the loss and its derivatives are those of the set written out in full" {
   frame = Frame { origin: each(0.0, 1.5), unit: each(1.0, 4.0) }
   here = FramedLine { frame, line: Line { slope: each(0.0, 2.0, -0.7), intercept: each(0.0, 2.0) } }
   line = frame.to_raw(here.line)
-  targets = count_cases(sample).targets()
+  targets = weighted_set.check(sample).counts.targets()
   full = sample.flat_map(e => {
     List.filled(e.weight, Example { score: e.score, is_positive: e.is_positive })
   })
@@ -28,7 +27,7 @@ test "the loss and its derivatives are those of the set written out in full" {
 }
 
 test "a gain is the fall in the summed loss" {
-  targets = count_cases(sample).targets()
+  targets = weighted_set.check(sample).counts.targets()
   line = Line { slope: each(0.0, 2.0, -900.0), intercept: each(0.0, -1.0) }
   change = Line { slope: each(0.0, 0.3, -0.9, 800.0), intercept: each(0.0, 0.1, -40.0) }
   fall = 8.0 * (mean_loss(sample, targets, line) - mean_loss(sample, targets, line + change))
@@ -36,7 +35,7 @@ test "a gain is the fall in the summed loss" {
 }
 
 test "the rate of gain is that of a tiny part of the change" {
-  targets = count_cases(sample).targets()
+  targets = weighted_set.check(sample).counts.targets()
   line = Line { slope: each(0.0, 2.0, -900.0), intercept: each(0.0, -1.0) }
   from = FramedLine { frame: Frame { origin: 1.5, unit: 4.0 }, line }
   change = Line { slope: each(0.0, 0.3, -8.0), intercept: each(0.1, -4.0) }
@@ -54,7 +53,7 @@ fn pair(score: F64, weight: Int) -> List<WeightedExample> {
 // At the minimum, a change of c in the log-odds costs each case c^2 / 8.
 test "a gain keeps its digits where the loss can't show it" {
   examples = pair(0.0, 500_000_000_000)
-  targets = count_cases(examples).targets()
+  targets = weighted_set.check(examples).counts.targets()
   best = FramedLine { frame: raw_frame, line: Line { slope: 0.0, intercept: 0.0 } }
   change = Line { slope: 0.0, intercept: 1e-10 }
   expect gain(examples, targets, best, change).is_near(-1.25e-9, 1e-13)
@@ -63,7 +62,11 @@ test "a gain keeps its digits where the loss can't show it" {
 // This far out, the loss is the log-odds times the target's distance from 0 or 1.
 test "a target near 1 keeps its digits" {
   examples = pair(1.0, 500_000_000_000)
-  found = mean_loss(examples, count_cases(examples).targets(), Line { slope: 1e3, intercept: 0.0 })
+  found = mean_loss(examples, weighted_set.check(examples).counts.targets(), Line {
+    slope: 1e3,
+    intercept: 0.0,
+  })
+
   expect (found * 500_000_000_002.0).is_near(1e3, 1e-12)
 }
 
@@ -72,5 +75,6 @@ test "a gain keeps its digits at log-odds that would round the change away" {
   (slope, expected) = each((1e22, -4.0), (-1e22, 8.0))
   from = FramedLine { frame: raw_frame, line: Line { slope, intercept: 0.0 } }
   change = Line { slope: 6.0, intercept: 0.0 }
-  expect gain(examples, count_cases(examples).targets(), from, change).is_near(expected, 1e-14)
+  expect gain(examples, weighted_set.check(examples).counts.targets(), from, change)
+    .is_near(expected, 1e-14)
 }

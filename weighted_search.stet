@@ -12,7 +12,7 @@ import ./sigmoid { Line }
 import ./targets { ClassCounts, Targets }
 import ./weighted_loss { FramedLine, derivatives, gain, mean_loss, rate_of_gain }
 import ./weighted_step_log { StepLog, max_uncounted }
-import ./weights { WeightedExample }
+import ./weighted_set { WeightedExample }
 
 // A smaller gain in the summed loss is worth under 1e-8 standard errors, and may be only rounding.
 const min_gain = 1e-16

@@ -1,35 +1,11 @@
-// Checks the weights of a set whose examples each stand for many cases, and counts its classes.
+// Checks a weighted set, in which each example stands for many cases, and counts its classes.
+import ./fit_errors { WeightedFitError }
 import ./targets { ClassCounts }
 
 // The weight is the number of held-out cases that have this score and this label.
 pub data WeightedExample { score: F64, is_positive: Bool, weight: Int }
 
 const max_total = 1_000_000_000_000
-
-// An index is that of the first such example, counting those of weight 0.
-pub type WeightedFitError =
-  | negative_weight(Size)
-  | score_not_finite(Size)
-  | total_too_large
-  | no_positives
-  | no_negatives
-  | out_of_steps
-  | out_of_precision
-
-WeightedFitError is Shown {
-  fn text(self) -> Text {
-    match self {
-      :negative_weight(index) => "the weight at index {index} is negative"
-      :score_not_finite(index) => "the score at index {index} isn't finite"
-      :total_too_large => "the weights add up to more than 10^12"
-      :no_positives => "no positive example has a weight above 0"
-      :no_negatives => "no negative example has a weight above 0"
-      :out_of_steps => "the fit needs more steps than max_steps allows"
-      :out_of_precision =>
-        "the scores are too close together for an F64 slope and intercept: shift or rescale them"
-    }
-  }
-}
 
 // The number of cases that have this label.
 pub spec fn cases_with(examples: [WeightedExample], label: Bool) -> Int {
@@ -63,15 +39,20 @@ pub spec fn is_verdict(examples: [WeightedExample], refusal: WeightedFitError?) 
   }
 }
 
-pub fn count_cases(examples: [WeightedExample]) -> ClassCounts fails WeightedFitError {
+// `kept` leaves out the examples of weight 0, whose scores may be anything.
+pub data CheckedSet { counts: ClassCounts, kept: List<WeightedExample> }
+
+// Refuses a set that can't be fitted, and otherwise returns its counts and the examples to fit.
+pub fn check(examples: [WeightedExample]) -> CheckedSet fails WeightedFitError {
   claim if fails refusal {
     is_verdict(examples, refusal) and refusal is not (:out_of_steps | :out_of_precision)
   }
 
   claim if succeeds {
     is_verdict(examples, none)
-      and result.positives == cases_with(examples, true)
-      and result.negatives == cases_with(examples, false)
+      and result.counts.positives == cases_with(examples, true)
+      and result.counts.negatives == cases_with(examples, false)
+      and identical(result.kept, examples.filter(e => e.weight > 0))
   }
 
   if examples.find_where(e => e.weight < 0) is some(index) { fail :negative_weight(index) }
@@ -92,5 +73,8 @@ pub fn count_cases(examples: [WeightedExample]) -> ClassCounts fails WeightedFit
 
   if positives == 0 { fail :no_positives }
   if negatives == 0 { fail :no_negatives }
-  ClassCounts { positives, negatives }
+  CheckedSet {
+    counts: ClassCounts { positives, negatives },
+    kept: examples.filter(e => e.weight > 0),
+  }
 }
