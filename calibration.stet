@@ -9,12 +9,12 @@ pub module
 must only panic explicitly
 
 import ./fit_errors
-import ./newton { Point, max_loss_added }
+import ./fit_result { fit_from }
 import ./plain_loss
 import ./plain_search
 import ./plain_set
-import ./rounding { Places, rounded_line }
-import ./sigmoid { Line }
+import ./rounding { Places, rounded_fit, rounded_line }
+import ./sigmoid
 import ./targets
 import ./weighted_loss
 import ./weighted_search
@@ -22,6 +22,7 @@ import ./weighted_set { CheckedSet, cases_with, is_verdict }
 
 pub type Example = plain_set.Example
 pub type WeightedExample = weighted_set.WeightedExample
+pub type Fit = fit_result.Fit
 pub type Count = targets.Count
 pub type ClassCounts = targets.ClassCounts
 pub type Fraction = targets.Fraction
@@ -33,26 +34,6 @@ pub type ParameterNotFinite = sigmoid.ParameterNotFinite
 pub type ScoreIsNan = sigmoid.ScoreIsNan
 pub type MoveError = sigmoid.MoveError
 pub type PlacesError = rounding.PlacesError
-
-pub data Fit {
-  // Holds the fitted slope and intercept, and maps new scores to probabilities.
-  mapping: Sigmoid,
-  // The mapping's mean log-loss against the softened targets, in nats.
-  loss: F64,
-  // The number of Newton steps that were accepted.
-  steps: Size,
-  // The loss at the start, and after each step. Rounding to a number of places isn't a step.
-  losses: List<F64>,
-  counts: ClassCounts,
-  targets: Targets,
-}
-
-// Returns the share of positives in the set that was fitted, which is the rate to move from.
-pub fn Fit.base_rate(self) -> F64 {
-  claim 0.0 < result < 1.0
-
-  F64(@counts.positives) / F64(@counts.positives + @counts.negatives)
-}
 
 // Finds the sigmoid with the lowest log-loss on these examples. Most fits take under 10 steps.
 pub fn fit(examples: [Example], max_steps: Size = 100) -> Fit fails FitError {
@@ -195,9 +176,12 @@ pub fn fit_rounded(examples: [Example], places: Int, max_steps: Size = 100) -> F
 
   wanted = Places.of(places) else fail PlacesError.places_out_of_range
   usual = fit(examples, max_steps)
-  line = rounded_line(usual.mapping.line(), wanted)
-  if not plain_search.is_best(examples, usual.targets, line) { fail PlacesError.too_few_places }
-  usual.rounded_to(line, plain_loss.mean_loss(examples, usual.targets, line))
+  rounded_fit(
+    usual,
+    wanted,
+    is_best: line => plain_search.is_best(examples, usual.targets, line),
+    mean_loss: line => plain_loss.mean_loss(examples, usual.targets, line),
+  )
 }
 
 // Returns what `fit_weighted` does, rounded as by `fit_rounded`.
@@ -229,37 +213,16 @@ pub fn fit_weighted_rounded(examples: [WeightedExample], places: Int, max_steps:
   wanted = Places.of(places) else fail PlacesError.places_out_of_range
   set = weighted_set.check(examples)
   usual = fit_checked(set, max_steps)
-  line = rounded_line(usual.mapping.line(), wanted)
-  if not weighted_search.is_best(set.kept, usual.targets, line) { fail PlacesError.too_few_places }
-  usual.rounded_to(line, weighted_loss.mean_loss(set.kept, usual.targets, line))
+  rounded_fit(
+    usual,
+    wanted,
+    is_best: line => weighted_search.is_best(set.kept, usual.targets, line),
+    mean_loss: line => weighted_loss.mean_loss(set.kept, usual.targets, line),
+  )
 }
 
 // This mean loss is within a tenth of a standard error's worth of the usual fit's. The numbers are
 // written out, so that a change to the code's constants doesn't change the rule with them.
 spec fn is_as_good(loss: F64, usual: Fit) -> Bool {
   (loss - usual.loss) * F64(usual.counts.positives + usual.counts.negatives) <= 0.1 * 0.1 / 2.0
-}
-
-// Replaces the mapping with its rounded line, unless that costs too much. Newton's estimate isn't
-// enough here: if the slope rounds to 0, one far score's curvature can hide all that was lost.
-fn Fit.rounded_to(take self, line: Line, loss: F64) -> Fit fails PlacesError {
-  proved require line.is_finite()
-
-  added = (loss - @loss) * F64(@counts.positives + @counts.negatives)
-  if not added <= max_loss_added { fail :too_few_places }
-  Fit { ..self, mapping: line.to_sigmoid(), loss }
-}
-
-fn fit_from(path: [Point], counts: ClassCounts) -> Fit {
-  proved require not path.is_empty() and path[path.size - 1].line.is_finite()
-
-  end = path[path.size - 1]
-  Fit {
-    mapping: end.line.to_sigmoid(),
-    loss: end.loss,
-    steps: path.size - 1,
-    losses: path.map(point => point.loss),
-    counts,
-    targets: counts.targets(),
-  }
 }

@@ -1,4 +1,7 @@
-// Rounds a fit's parameters to a number of decimal places.
+// Rounds a fit's parameters to a number of decimal places, and judges whether it's still the best
+// one.
+import ./fit_result { Fit }
+import ./newton { max_loss_added }
 import ./sigmoid { Line }
 
 pub type Places = Int where 0 <= it <= 12
@@ -13,6 +16,25 @@ PlacesError is Shown {
         "that's too few places to hold the best fit: ask for more, or shift or rescale the scores"
     }
   }
+}
+
+// Returns the fit with its mapping rounded, unless that takes it too far from the best one. The two
+// functions judge a line on the set that was fitted, in the arithmetic of that kind of fit.
+pub fn rounded_fit(
+  usual: Fit,
+  places: Places,
+  is_best: fn(Line) -> Bool,
+  mean_loss: fn(Line) -> F64,
+) -> Fit fails PlacesError {
+  line = rounded_line(usual.mapping.line(), places)
+  if not is_best(line) { fail :too_few_places }
+
+  // Newton's estimate isn't enough here: if the slope rounds to 0, one far score's curvature can
+  // hide all that was lost.
+  loss = mean_loss(line)
+  added = (loss - usual.loss) * F64(usual.counts.positives + usual.counts.negatives)
+  if not added <= max_loss_added { fail :too_few_places }
+  Fit { ..usual, mapping: line.to_sigmoid(), loss }
 }
 
 pub fn rounded_line(line: Line, places: Places) -> Line {
