@@ -1,7 +1,4 @@
-fn examples_of(negatives: [F64], positives: [F64]) -> List<Example> {
-  negatives.map(score => Example { score, is_positive: false })
-    + positives.map(score => Example { score, is_positive: true })
-}
+import ./tests/sets { examples_of }
 
 // With only two different scores, the best sigmoid meets both targets.
 test "perfectly separated classes get their targets, and not 0 and 1" {

@@ -1,5 +1,6 @@
 import ./frame { raw_frame }
 import ./targets { Fraction }
+import ./tests/sets { Percent, group }
 
 // The targets are 2/3 and 1/3, which a slope of ln 2 meets exactly.
 const pair: List<Example> = [
@@ -83,12 +84,6 @@ test "a step is cut back however far it overshoots" {
 
 type Few = Int where 1 <= it <= 40
 type Bits = Int where 24 <= it <= 48
-type Percent = Int where 1 <= it <= 99
-
-fn group(score: F64, negatives: Size, positives: Size) -> List<Example> {
-  List.filled(negatives, Example { score, is_positive: false })
-    + List.filled(positives, Example { score, is_positive: true })
-}
 
 // Each set is built from its answer: an outlier is put just far enough out to cancel a given share
 // of the gap between two groups. Targets this close to 0 and 1 let a small set act like a huge one.

@@ -1,5 +1,5 @@
 import ./plain_loss
-import ./plain_set { Example }
+import ./tests/sets { written_out }
 
 const sample: List<WeightedExample> = [
   WeightedExample { score: -1.0, is_positive: true, weight: 2 },
@@ -12,10 +12,7 @@ test "the loss and its derivatives are those of the set written out in full" {
   here = FramedLine { frame, line: Line { slope: each(0.0, 2.0, -0.7), intercept: each(0.0, 2.0) } }
   line = frame.to_raw(here.line)
   targets = weighted_set.check(sample).counts.targets()
-  full = sample.flat_map(e => {
-    List.filled(e.weight, Example { score: e.score, is_positive: e.is_positive })
-  })
-
+  full = written_out(sample)
   found = derivatives(sample, targets, here)
   expected = plain_loss.derivatives(full, targets, line, frame)
   expect mean_loss(sample, targets, line).is_near(plain_loss.mean_loss(full, targets, line), 1e-14)

@@ -1,6 +1,4 @@
-fn weighted(rows: [(F64, Bool, Int)]) -> List<WeightedExample> {
-  rows.map(((score, is_positive, weight)) => WeightedExample { score, is_positive, weight })
-}
+import ./tests/sets { weighted }
 
 test "each class's count is the sum of its weights" {
   counts = check(weighted([(0.0, true, 2), (0.0, false, 900), (1.0, true, 10)])).counts

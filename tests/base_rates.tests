@@ -1,6 +1,6 @@
 // Checks, through the public interface alone, how a mapping is moved to another base rate.
 import calibration { ScoreIsNan, Sigmoid, fit }
-import ./plain { examples_of }
+import ./sets { Percent, examples_of }
 
 test "a restored mapping keeps its slope, and its intercept follows the rates" {
   moved = Sigmoid.new(2.0, -1.0).moved(0.5, 0.01)
@@ -20,8 +20,6 @@ test "a fit is moved from its own base rate" {
   expect moved.probability(2.0).is_near(0.140619, 1e-5)
   expect found.mapping.intercept.is_near(-5.817324, 1e-5) and found.loss.is_near(0.089701, 1e-5)
 }
-
-type Percent = Int where 1 <= it <= 99
 
 test "a moved probability is the one that Bayes' rule gives" (
   slope: i8,

@@ -1,11 +1,8 @@
 // Checks, through the public interface alone, that a fit is the best one.
 import calibration { Example, Fit, fit }
 import random
-import ./plain { distance_from_best, examples_of }
-
-fn overlapping() -> List<Example> {
-  examples_of([-2.1, -1.3, -0.8, -0.2, 0.4, 1.1], [-0.5, 0.3, 0.9, 1.7, 2.4])
-}
+import ./plain { distance_from_best }
+import ./sets { examples_of, overlapping }
 
 fn rescored(examples: [Example], change: fn(F64) -> F64) -> List<Example> {
   examples.map(example => Example { ..example, score: change(example.score) })

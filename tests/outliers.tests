@@ -1,6 +1,7 @@
 // Checks sets in which one score is far from all the others, as a sentinel or a glitch would be.
 import calibration { Example, fit }
-import ./plain { distance_from_best, examples_of }
+import ./plain { distance_from_best }
+import ./sets { examples_of }
 
 // In a set this large, the bulk outweighs the outlier and keeps its steep slope. All of the
 // curvature then comes from a ten-billionth of the range, at one end of it or the other.

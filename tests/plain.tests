@@ -1,15 +1,7 @@
 // A slow, plain solver that says what the best fit is. It shares no code with the package, and
 // works another way: by bisection, with no Hessian and no rule for when to stop.
 import calibration { Example, Sigmoid, WeightedExample }
-
-pub fn examples_of(negatives: [F64], positives: [F64]) -> List<Example> {
-  negatives.map(score => Example { score, is_positive: false })
-    + positives.map(score => Example { score, is_positive: true })
-}
-
-pub fn weighted(rows: [(F64, Bool, Int)]) -> List<WeightedExample> {
-  rows.map(((score, is_positive, weight)) => WeightedExample { score, is_positive, weight })
-}
+import ./sets { examples_of, weighted }
 
 // Equal examples are handled together, so that a large set of a few scores is cheap to solve.
 fn tallied(examples: [Example]) -> List<WeightedExample> {

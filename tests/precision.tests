@@ -2,7 +2,8 @@
 // of the best one, and a set that leaves room for such a fit isn't refused.
 import calibration { Example, WeightedExample, fit, fit_weighted }
 import random
-import ./plain { distance_from_best, examples_of, weighted, weighted_distance_from_best }
+import ./plain { distance_from_best, weighted_distance_from_best }
+import ./sets { Percent, examples_of, weighted }
 
 // Overlapping scores with a spread near 1, around an offset of either sign.
 fn offset_set(edit rng: random.Rng, offset: F64) -> List<Example> {
@@ -73,14 +74,13 @@ test "a large set of tied scores with an offset of 1e11 gets its best fit" {
   expect distance_from_best(examples, fit(examples).mapping) <= 0.01
 }
 
-type Rate = Int where 1 <= it <= 99
 type Power = Int where 6 <= it <= 12
 
 // Ties are the hard case, since equal scores round alike, and their errors add up.
 test "an offset costs a fit no more than the rounding of its two parameters" (
-  rates: (Rate, Rate, Rate),
+  rates: (Percent, Percent, Percent),
   power: Power,
-  digits: Rate,
+  digits: Percent,
   is_negative: Bool,
 ) {
   offset = F64(10).powi(power) * (1.0 + F64(digits) / 11.0) * if is_negative { -1.0 } else { 1.0 }

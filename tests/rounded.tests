@@ -2,25 +2,14 @@
 import calibration {
   ClassCounts, Example, Fraction, Sigmoid, fit, fit_rounded, fit_weighted, fit_weighted_rounded,
 }
-import ./plain { examples_of, weighted }
-
-const yes = true
-const no = false
+import ./helpers { through_text }
+import ./sets { billion, examples_of, no, overlapping, weighted, yes }
 
 fn pair() -> List<Example> { examples_of([-1.0], [1.0]) }
-
-fn overlapping() -> List<Example> {
-  examples_of([-2.1, -1.3, -0.8, -0.2, 0.4, 1.1], [-0.5, 0.3, 0.9, 1.7, 2.4])
-}
 
 // This compares bits, so that -0 isn't taken for 0.
 fn has_parameters(mapping: Sigmoid, slope: F64, intercept: F64) -> Bool {
   mapping.slope.bits() == slope.bits() and mapping.intercept.bits() == intercept.bits()
-}
-
-fn restored(slope: Str, intercept: Str) -> Sigmoid {
-  (some(a), some(b)) = (slope.to_float(), intercept.to_float()) else panic("both are numbers")
-  Sigmoid.new(a, b)
 }
 
 test "probabilities come from the rounded parameters" {
@@ -34,7 +23,7 @@ test "a rounded mapping is the one that's restored from its text" {
   mapping = fit_rounded(overlapping(), 3).mapping
   expect has_parameters(mapping, 0.767, -0.338)
   expect mapping.probability(3.0).is_near(0.876857, 1e-6)
-  expect has_parameters(restored("0.767", "-0.338"), mapping.slope, mapping.intercept)
+  expect has_parameters(through_text(mapping, 3), 0.767, -0.338)
 }
 
 test "a small negative intercept becomes 0, and not -0" {
@@ -149,7 +138,6 @@ test "a set may be accepted at one number of places and refused at the next" {
 
 // The best slope is ln(12), the intercept is -ln(6), and their standard errors are about 4e-6.
 test "10^12 cases need more places" {
-  billion = 1_000_000_000
   examples = weighted([(0.0, no, 600 * billion), (0.0, yes, 100 * billion)])
     + weighted([(1.0, no, 100 * billion), (1.0, yes, 200 * billion)])
   expect fit_weighted_rounded(examples, each(0..=5)) fails :too_few_places

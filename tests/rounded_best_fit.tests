@@ -1,16 +1,9 @@
 // Checks rounded fits against usual fits that are rounded by hand, and against the plain solver.
-import calibration {
-  Example, Fit, Sigmoid, WeightedExample, fit, fit_rounded, fit_weighted, fit_weighted_rounded,
-}
+import calibration { Fit, WeightedExample, fit, fit_rounded, fit_weighted, fit_weighted_rounded }
 import random
+import ./helpers { through_text }
 import ./plain { weighted_distance_from_best }
-
-// Writes both parameters out, and restores a mapping from that text.
-fn through_text(mapping: Sigmoid, places: Int) -> Sigmoid {
-  slope = mapping.slope.to_fixed(places).to_float() else panic("the slope is finite")
-  intercept = mapping.intercept.to_fixed(places).to_float() else panic("the intercept is finite")
-  Sigmoid.new(slope, intercept)
-}
+import ./sets { written_out }
 
 // Scores are drawn in units from 0.001 to 1000, and every third set is offset by up to 1e8 of them.
 fn draw_set(seed: Int, weight_digits: Int) -> List<WeightedExample> {
@@ -45,10 +38,7 @@ fn expect_outcome(examples: [WeightedExample], usual: Fit, places: Int, outcome:
 
 test "a plain fit is rounded if that leaves it the best one, and is otherwise refused" {
   rows = draw_set(each(0..30), 1)
-  examples = rows.flat_map(e => {
-    List.filled(e.weight, Example { score: e.score, is_positive: e.is_positive })
-  })
-
+  examples = written_out(rows)
   usual = fit(examples)
   for places in 0..=12 {
     outcome: Fit? = fit_rounded(examples, places) catch :too_few_places { none }

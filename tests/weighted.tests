@@ -1,11 +1,7 @@
 // Checks, through the public interface alone, that a weighted set is fitted as if written out in
 // full.
 import calibration { ClassCounts, Fraction, WeightedExample, WeightedFitError, fit_weighted }
-import ./plain { weighted }
-
-const yes = true
-const no = false
-const billion = 1_000_000_000
+import ./sets { billion, no, weighted, yes }
 
 test "a separated pair gets the targets of its weights" {
   found = fit_weighted(weighted([(-1.0, no, 3), (1.0, yes, 3)]))

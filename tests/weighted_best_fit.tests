@@ -1,9 +1,8 @@
 // Checks that a weighted fit is the best one, against plain fits, the plain solver and known
 // answers.
-import calibration { Example, Fit, WeightedExample, fit, fit_weighted }
-import ./plain { distance_from_best, weighted, weighted_distance_from_best }
-
-const billion = 1_000_000_000
+import calibration { Fit, WeightedExample, fit, fit_weighted }
+import ./plain { distance_from_best, weighted_distance_from_best }
+import ./sets { billion, weighted, written_out }
 
 fn expect_descent(found: Fit) {
   expect found.losses.size == found.steps + 1 and found.losses[found.steps] == found.loss
@@ -16,10 +15,7 @@ test "a weighted set gets what it would if it were written out in full" (
   rows: List<(i16, Bool, Few)>,
 ) {
   examples = weighted(rows.map(row => (F64(row.0) / 10.0, row.1, row.2)))
-  full = examples.flat_map(e => {
-    List.filled(e.weight, Example { score: e.score, is_positive: e.is_positive })
-  })
-
+  full = written_out(examples)
   expected = fit(full) catch e {
     match e {
       :no_positives => expect fit_weighted(examples) fails :no_positives

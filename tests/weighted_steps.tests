@@ -1,17 +1,7 @@
 // Checks, through the public interface alone, how many steps a weighted fit takes.
 import calibration { ClassCounts, Sigmoid, WeightedExample, fit_weighted, fit_weighted_rounded }
 import random
-import ./plain { weighted }
-
-const yes = true
-const no = false
-const billion = 1_000_000_000
-
-// The loss has a narrow valley where the light example is at even odds, and long steps cross it.
-fn valley(light: Int) -> List<WeightedExample> {
-  weighted([(0.0, no, 430 * billion), (15.0, no, 210 * billion)])
-    + weighted([(35_000.0, yes, light), (1_500_000.0, yes, 5_900_000)])
-}
+import ./sets { billion, no, valley, weighted, yes }
 
 fn expect_line(mapping: Sigmoid, slope: F64, intercept: F64) {
   expect (mapping.slope / slope).is_near(1.0, 1e-6)

@@ -1,10 +1,6 @@
 // Fits a set that's too large for a test, which isn't optimized.
-import calibration { Example }
-
-fn group(score: F64, negatives: Size, positives: Size) -> List<Example> {
-  List.filled(negatives, Example { score, is_positive: false })
-    + List.filled(positives, Example { score, is_positive: true })
-}
+import calibration
+import ../sets { group }
 
 // The outlier cancels all but 0.03% of the bulk's pull on the slope. Until its log-odds are large,
 // its curvature hides the rest, and a nearly flat mapping looks like the best one.

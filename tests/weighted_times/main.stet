@@ -2,24 +2,23 @@
 // number of seconds, so that a slow machine passes too.
 import calibration { Fit, WeightedExample, WeightedFitError, fit_weighted, fit_weighted_rounded }
 import random
+import ../sets { billion, no, valley, weighted, yes }
 
-fn group(size: Size, score: F64, is_positive: Bool, weight: Int) -> List<WeightedExample> {
-  List.filled(size, WeightedExample { score, is_positive, weight })
+// Splits each example into 500,000 of equal weight.
+fn split(examples: [WeightedExample]) -> List<WeightedExample> {
+  examples.flat_map(e => List.filled(500_000, WeightedExample { ..e, weight: e.weight / 500_000 }))
 }
 
-// This is the set of that name in weighted_steps.tests, with its negatives split up.
-fn valley(light: Int) -> List<WeightedExample> {
-  group(500_000, 0.0, false, 860_000)
-    + group(500_000, 15.0, false, 420_000)
-    + group(1, 35_000.0, true, light)
-    + group(1, 1_500_000.0, true, 5_900_000)
+fn large_valley(light: Int) -> List<WeightedExample> {
+  examples = valley(light)
+  split(examples.filter(e => not e.is_positive)) + examples.filter(e => e.is_positive)
 }
 
 fn valley_is_as_quick_as_its_neighbor() -> Bool {
   start = Clock.monotonic()
-  _ = fit_weighted(valley(129))
+  _ = fit_weighted(large_valley(129))
   middle = Clock.monotonic()
-  mapping = fit_weighted(valley(130)).mapping
+  mapping = fit_weighted(large_valley(130)).mapping
   (neighbor, taken) = (middle - start, Clock.monotonic() - middle)
 
   Log.line("the valley took {taken} and its neighbor {neighbor}")
@@ -30,7 +29,7 @@ fn valley_is_as_quick_as_its_neighbor() -> Bool {
 }
 
 fn separated() -> List<WeightedExample> {
-  group(500_000, -1.0, false, 1_000_000) + group(500_000, 1.0, true, 1_000_000)
+  split(weighted([(-1.0, no, 500 * billion), (1.0, yes, 500 * billion)]))
 }
 
 fn no_steps_are_refused_quickly() -> Bool {
