@@ -68,14 +68,3 @@ test "the default limit has room for the slowest kind of fit" {
   score = 1.16 / F64.max_value()
   expect fit(examples_of([-score, -score, -score], [score, score])).steps > 25
 }
-
-// The best slope is about 0.3, which is over a standard error from 0.
-test "a far score doesn't hide that rounding has lost the slope" {
-  negatives = List.filled(19, -1.0) + List.filled(8, 1.0)
-  examples = examples_of(negatives, List.filled(2003, -1.0) + List.filled(2003, 1.0) + [1e4])
-  usual = fit(examples)
-  flat = rounded_line(usual.mapping.line(), 0)
-  expect usual.mapping.slope > 0.25 and flat.slope == 0.0
-  expect plain_search.is_best(examples, usual.targets, flat)  // Newton's estimate is fooled.
-  expect fit_rounded(examples, 0) fails :too_few_places
-}

@@ -1,3 +1,7 @@
+import ./calibration
+import ./plain_search
+import ./tests/sets { examples_of }
+
 test "a number goes to the nearest decimal" {
   sign = each(1.0, -1.0)
   expect rounded(sign * 0.693147, 4) == sign * 0.6931
@@ -61,4 +65,15 @@ test "a rounded number next to a power of two is read back from its text" {
       }
     }
   }
+}
+
+// The best slope is about 0.3, which is over a standard error from 0.
+test "a far score doesn't hide that rounding has lost the slope" {
+  negatives = List.filled(19, -1.0) + List.filled(8, 1.0)
+  examples = examples_of(negatives, List.filled(2003, -1.0) + List.filled(2003, 1.0) + [1e4])
+  usual = calibration.fit(examples)
+  flat = rounded_line(usual.mapping.line(), 0)
+  expect usual.mapping.slope > 0.25 and flat.slope == 0.0
+  expect plain_search.is_best(examples, usual.targets, flat)  // Newton's estimate is fooled.
+  expect calibration.fit_rounded(examples, 0) fails :too_few_places
 }

@@ -2,8 +2,8 @@
 // of the best one, and a set that leaves room for such a fit isn't refused.
 import calibration { Example, WeightedExample, fit, fit_weighted }
 import random
-import ./plain { distance_from_best, weighted_distance_from_best }
 import ./sets { Percent, examples_of, weighted }
+import ./solver { distance_from_best, weighted_distance_from_best }
 
 // Overlapping scores with a spread near 1, around an offset of either sign.
 fn offset_set(edit rng: random.Rng, offset: F64) -> List<Example> {

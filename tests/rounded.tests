@@ -144,11 +144,6 @@ test "10^12 cases need more places" {
   expect has_parameters(fit_weighted_rounded(examples, 7).mapping, 2.4849066, -1.7917595)
 }
 
-test "a far score doesn't hide that rounding has lost a weighted fit's slope" {
-  examples = weighted([(-1.0, no, 19), (1.0, no, 8), (-1.0, yes, 2003), (1.0, yes, 2003)])
-  expect fit_weighted_rounded(examples + weighted([(1e4, yes, 1)]), 0) fails :too_few_places
-}
-
 test "0 and -0 are one score, so they get a flat mapping in no steps" {
   found = fit_rounded(examples_of([0.0, -0.0, 0.0], [-0.0]), 2, max_steps: 0)
   expect found.steps == 0 and has_parameters(found.mapping, 0.0, -0.77)

@@ -1,9 +1,10 @@
-// Checks rounded fits against usual fits that are rounded by hand, and against the plain solver.
+// Checks rounded fits against usual fits that are rounded by hand, and against the reference
+// solver.
 import calibration { Fit, WeightedExample, fit, fit_rounded, fit_weighted, fit_weighted_rounded }
 import random
 import ./helpers { through_text }
-import ./plain { weighted_distance_from_best }
 import ./sets { written_out }
+import ./solver { weighted_distance_from_best }
 
 // Scores are drawn in units from 0.001 to 1000, and every third set is offset by up to 1e8 of them.
 fn draw_set(seed: Int, weight_digits: Int) -> List<WeightedExample> {

@@ -40,3 +40,18 @@ pub fn valley(light: Int) -> List<WeightedExample> {
   weighted([(0.0, no, 430 * billion), (15.0, no, 210 * billion)])
     + weighted([(35_000.0, yes, light), (1_500_000.0, yes, 5_900_000)])
 }
+
+pub type Digit = Int where 0 <= it <= 9
+
+// A weight is drawn as a digit and a power of ten, so that light and heavy examples meet. Five of
+// them add up to at most 10^12.
+pub type Weight = (Digit, Power)
+type Power = Int where 0 <= it <= 11
+
+pub fn weight_of(drawn: Weight) -> Int { min((drawn.0 + 1) * Int(10).pow(drawn.1), 200 * billion) }
+
+// Counts for each of three scores, with few positives.
+pub fn rare_positives() -> List<WeightedExample> {
+  weighted([(0.0, yes, 2), (1.0, yes, 10), (2.0, yes, 28)])
+    + weighted([(0.0, no, 900), (1.0, no, 250), (2.0, no, 50)])
+}

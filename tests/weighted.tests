@@ -1,7 +1,7 @@
 // Checks, through the public interface alone, that a weighted set is fitted as if written out in
 // full.
-import calibration { ClassCounts, Fraction, WeightedExample, WeightedFitError, fit_weighted }
-import ./sets { billion, no, weighted, yes }
+import calibration { ClassCounts, Fraction, WeightedFitError, fit_weighted }
+import ./sets { billion, no, rare_positives, weighted, yes }
 
 test "a separated pair gets the targets of its weights" {
   found = fit_weighted(weighted([(-1.0, no, 3), (1.0, yes, 3)]))
@@ -12,13 +12,8 @@ test "a separated pair gets the targets of its weights" {
   expect found.loss.is_near(0.500402, 1e-5) and found.mapping.probability(1.0).is_near(0.8, 1e-5)
 }
 
-fn counted() -> List<WeightedExample> {
-  weighted([(0.0, yes, 2), (1.0, yes, 10), (2.0, yes, 28)])
-    + weighted([(0.0, no, 900), (1.0, no, 250), (2.0, no, 50)])
-}
-
 test "counts for each score are fitted, and the fit is moved from its base rate" {
-  found = fit_weighted(counted())
+  found = fit_weighted(rare_positives())
   expect found.counts == ClassCounts { positives: 40, negatives: 1200 }
   expect found.targets.positive == Fraction { numerator: 41, denominator: 42 }
   expect found.targets.negative == Fraction { numerator: 1, denominator: 1202 }
@@ -62,7 +57,7 @@ test "a refusal says what's wrong" {
     == "the scores are too close together for an F64 slope and intercept: shift or rescale them"
 }
 
-test "10^12 separated cases are fitted within the default limit, and one more is refused" {
+test "10^12 separated cases are fitted, and one more is refused" {
   examples = weighted([(-1.0, no, 500 * billion), (1.0, yes, 500 * billion)])
   found = fit_weighted(examples)
   expect found.targets.positive == Fraction { numerator: 500000000001, denominator: 500000000002 }
@@ -79,22 +74,6 @@ test "10^12 overlapping cases are fitted" {
   expect found.loss.is_near(0.478036, 1e-5) and found.base_rate() == 0.3
   expect found.mapping.probability(0.0).is_near(0.142857, 1e-5)
   expect found.mapping.probability(1.0).is_near(0.666667, 1e-5)
-}
-
-test "equal scores give a flat mapping in no steps, however lopsided the weights" {
-  score = each(0.0, 0.1, 5e-324, F64.max_value())
-  weights = [1, 7, 300 * billion, 500 * billion]
-  examples = weighted([(score, yes, weights[each(0..4)]), (score, no, weights[each(0..4)])])
-  found = fit_weighted(examples, max_steps: 0)
-  expect found.steps == 0 and found.mapping.slope == 0.0
-}
-
-test "max_steps allows exactly that many steps, and doesn't change the fit" {
-  scale = each(1, 800_000_000)
-  examples = counted().map(e => WeightedExample { ..e, weight: e.weight * scale })
-  found = fit_weighted(examples)
-  expect fit_weighted(examples, max_steps: found.steps).losses == found.losses
-  expect fit_weighted(examples, max_steps: found.steps - 1) fails :out_of_steps
 }
 
 test "scores that no F64 slope and intercept can tell apart are refused" {

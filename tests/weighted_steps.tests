@@ -1,7 +1,8 @@
-// Checks, through the public interface alone, how many steps a weighted fit takes.
+// Checks, through the public interface alone, how many steps a weighted fit takes, and its limit on
+// them.
 import calibration { ClassCounts, Sigmoid, WeightedExample, fit_weighted, fit_weighted_rounded }
 import random
-import ./sets { billion, no, valley, weighted, yes }
+import ./sets { billion, no, rare_positives, valley, weighted, yes }
 
 fn expect_line(mapping: Sigmoid, slope: F64, intercept: F64) {
   expect (mapping.slope / slope).is_near(1.0, 1e-6)
@@ -58,7 +59,7 @@ test "a set whose Newton steps almost go round in a circle is fitted" {
     (8893678084220.111, yes, 878510587),
   ])
 
-  // This answer was worked out to 120 digits. The plain solver loses too many on these scores.
+  // This answer was worked out to 120 digits. The reference solver loses too many on these scores.
   found = fit_weighted(examples)
   expect found.mapping.slope.is_near(3.89449260448699e-5, 1e-11)
   expect found.mapping.intercept.is_near(-6.45559391983861, 1e-9)
@@ -72,7 +73,23 @@ test "a set that needs no steps is fitted with a limit of 0" {
   expect (found.mapping.intercept / -1.0986123).is_near(1.0, 1e-6)
 }
 
-// Light and heavy examples, perhaps with a far one, whose steps the loss can't show, and perhaps at
+test "equal scores give a flat mapping in no steps, however lopsided the weights" {
+  score = each(0.0, 0.1, 5e-324, F64.max_value())
+  weights = [1, 7, 300 * billion, 500 * billion]
+  examples = weighted([(score, yes, weights[each(0..4)]), (score, no, weights[each(0..4)])])
+  found = fit_weighted(examples, max_steps: 0)
+  expect found.steps == 0 and found.mapping.slope == 0.0
+}
+
+test "max_steps allows exactly that many steps, and doesn't change the fit" {
+  scale = each(1, 800_000_000)
+  examples = rare_positives().map(e => WeightedExample { ..e, weight: e.weight * scale })
+  found = fit_weighted(examples)
+  expect fit_weighted(examples, max_steps: found.steps).losses == found.losses
+  expect fit_weighted(examples, max_steps: found.steps - 1) fails :out_of_steps
+}
+
+// Light and heavy examples, perhaps with a far one, which makes steps go uncounted, and perhaps at
 // an offset, where rounding makes the loss rise and fall.
 fn draw_set(edit rng: random.Rng) -> List<WeightedExample> {
   offset = if rng.chance(0.5) { F64(10).powi(rng.between(6, 14)) } else { 0.0 }

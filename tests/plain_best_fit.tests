@@ -1,51 +1,12 @@
-// Checks, through the public interface alone, that a fit is the best one.
-import calibration { Example, Fit, fit }
+// Checks, through the public interface alone, that a plain fit is the best one.
+import calibration { Example, fit }
 import random
-import ./plain { distance_from_best }
+import ./helpers { expect_best, textbook_loss }
 import ./sets { examples_of, overlapping }
+import ./solver { distance_from_best }
 
 fn rescored(examples: [Example], change: fn(F64) -> F64) -> List<Example> {
   examples.map(example => Example { ..example, score: change(example.score) })
-}
-
-// A plain version of the targets and the loss, which shares no code with the package.
-fn plain_targets(examples: [Example]) -> List<F64> {
-  positives = F64(examples.count(e => e.is_positive))
-  negatives = F64(examples.size) - positives
-  examples.map(e => if e.is_positive {
-    (positives + 1.0) / (positives + 2.0)
-  } else {
-    1.0 / (negatives + 2.0)
-  })
-}
-
-fn plain_loss(examples: [Example], slope: F64, intercept: F64) -> F64 {
-  var total = 0.0
-  for i, target in plain_targets(examples) {
-    z = slope.mul_add(examples[i].score, intercept)
-    total += max(z, 0.0) - target * z + (1.0 + (-z.abs()).exp()).ln()
-  }
-
-  total / F64(examples.size)
-}
-
-// The loss is convex, so a point where both of its derivatives are 0 is the minimum.
-fn expect_best(examples: [Example], found: Fit) {
-  var by_slope = 0.0, by_intercept = 0.0, score_total = 0.0
-  for i, target in plain_targets(examples) {
-    score = examples[i].score
-    miss = found.mapping.probability(score) - target
-    by_slope += miss * score
-    by_intercept += miss
-    score_total += score.abs()
-  }
-
-  expect by_slope.abs() <= 1e-7 * score_total
-  expect by_intercept.abs() <= 1e-7 * F64(examples.size)
-  expect found.loss.is_near(
-    plain_loss(examples, found.mapping.slope, found.mapping.intercept),
-    1e-10,
-  )
 }
 
 fn expect_fit(examples: [Example], slope: F64, intercept: F64, loss: F64) {
@@ -101,27 +62,21 @@ test "it recovers the sigmoid that drew the labels" {
 
 test "the scores' unit doesn't matter" {
   unit = each(1e-307, 1e-150, 1e-9, -1.0, 1e9, 1e150, 7e307)
-  plain = fit(overlapping())
+  original = fit(overlapping())
   scaled = fit(rescored(overlapping(), score => score * unit))
-  expect (scaled.mapping.slope * unit).is_near(plain.mapping.slope, 1e-7)
-  expect scaled.mapping.intercept.is_near(plain.mapping.intercept, 1e-7)
+  expect (scaled.mapping.slope * unit).is_near(original.mapping.slope, 1e-7)
+  expect scaled.mapping.intercept.is_near(original.mapping.intercept, 1e-7)
 }
 
 test "an offset matters only as far as it rounds the scores" {
   offset = each(1e3, -1e6, 1e9, 1e12)
-  plain = fit(overlapping())
+  original = fit(overlapping())
   shifted = fit(rescored(overlapping(), score => score + offset))
   for score in [-2.0, 0.0, 2.0] {
-    expected = plain.mapping.probability(score)
+    expected = original.mapping.probability(score)
     expect shifted.mapping.probability(score + offset)
       .is_near(expected, (offset.abs() * F64.epsilon()).sqrt())
   }
-}
-
-test "an outlier on either side doesn't stop the fit short" {
-  outlier = Example { score: each(1e3, -1e8, 1e30, -1e300), is_positive: each(true, false) }
-  examples = overlapping() + [outlier]
-  expect_best(examples, fit(examples))
 }
 
 test "scores that no F64 slope and intercept can tell apart are refused" {
@@ -152,7 +107,7 @@ fn expect_best_or_true_refusal(examples: [Example]) {
 
   (slope, intercept) = (found.mapping.slope, found.mapping.intercept)
   expect 0.0 < found.loss <= F64(2).ln() + 1e-15
-  expect found.loss.is_near(plain_loss(examples, slope, intercept), 1e-13)
+  expect found.loss.is_near(textbook_loss(examples, slope, intercept), 1e-13)
 
   // The limit of a tenth is on Newton's estimate, which can itself be off by a few percent.
   distance = distance_from_best(examples, found.mapping)

@@ -1,5 +1,6 @@
-// A slow, plain solver that says what the best fit is. It shares no code with the package, and
-// works another way: by bisection, with no Hessian and no rule for when to stop.
+// The reference solver, which is slow and simple, and says what the best fit is. It shares no code
+// with the package, and works another way: by bisection, with no Hessian and no rule for when to
+// stop.
 import calibration { Example, Sigmoid, WeightedExample }
 import ./sets { examples_of, weighted }
 
@@ -97,7 +98,7 @@ pub fn weighted_distance_from_best(examples: [WeightedExample], mapping: Sigmoid
   total.sqrt()
 }
 
-test "the plain solver agrees with mpmath's root finder, and measures in standard errors" {
+test "the reference solver agrees with mpmath's root finder, and measures in standard errors" {
   examples = examples_of([3.0], [-4.0, 1.5])
   best = Sigmoid.new(-0.19940064066508797, 0.5337226291841091)
   expect distance_from_best(examples, best) < 1e-14
@@ -109,7 +110,7 @@ test "the plain solver agrees with mpmath's root finder, and measures in standar
 }
 
 // A standard error of the slope is 1 / sqrt(2), since each class has a variance of almost 1 in all.
-test "the plain solver keeps its digits at 10^12 cases" {
+test "the reference solver keeps its digits at 10^12 cases" {
   pair = weighted([(-1.0, false, 500_000_000_000), (1.0, true, 500_000_000_000)])
   mapping = Sigmoid.new(F64(500_000_000_001).ln() + 1.0, 0.0)
   expect weighted_distance_from_best(pair, mapping).is_near(F64(2).sqrt(), 1e-10)
@@ -117,7 +118,7 @@ test "the plain solver keeps its digits at 10^12 cases" {
 
 // Most of the cases have the higher score, so the lower one's log-odds are a difference. With only
 // two scores, the best fit meets the mean target at each.
-test "the plain solver isn't misled by the rounding of huge trial slopes" {
+test "the reference solver isn't misled by the rounding of huge trial slopes" {
   examples =
     weighted([(1.0, true, 100_000_000_000), (0.0, true, 30_000_000_000), (0.0, false, 10_000_000)])
   (positive_doubt, negative_doubt) = (1.0 / (13e10 + 2.0), 1.0 / (1e7 + 2.0))
