@@ -1,4 +1,4 @@
-// Fits a set that's too large for a test, which isn't optimized.
+// Checks that a far score doesn't hide the slope of four million plain examples, rounded or not.
 import calibration
 import ../sets { group }
 

@@ -1,4 +1,5 @@
-// Fits a million weighted examples that stand for 10^12 cases, which is too many for a test.
+// Checks that a far score doesn't hide the slope of a million weighted examples that stand for
+// 10^12 cases, rounded or not.
 import calibration { WeightedExample }
 
 // At each of 500,000 scores, the weights are split as a known sigmoid says. One light, far example
