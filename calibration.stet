@@ -95,8 +95,9 @@ pub fn fit(examples: [Example], max_steps: Size = 100) -> Fit fails FitError {
 }
 
 // Finds what `fit` would for the set written out in full, with each example repeated as many times
-// as its weight. The weights may add up to 10^12, and don't affect the time that's taken. It's
-// refused as soon as more than `max_steps` steps have visibly lowered the loss.
+// as its weight. The weights may add up to 10^12. A step's time goes by the number of examples, but
+// a heavier set can need more steps. Those too small for the mean loss to show are uncounted, and
+// the fit is refused as soon as it has counted more than `max_steps`.
 pub fn fit_weighted(examples: [WeightedExample], max_steps: Size = 100) -> Fit
     fails WeightedFitError {
   spec kept = examples.filter(e => e.weight > 0)
@@ -136,6 +137,7 @@ pub fn fit_weighted(examples: [WeightedExample], max_steps: Size = 100) -> Fit
   fit_checked(weighted_set.check(examples), max_steps)
 }
 
+// Both weighted fits start here, so that a rounded one checks and filters its set only once.
 fn fit_checked(set: CheckedSet, max_steps: Size) -> Fit fails WeightedFitError {
   CheckedSet { counts, kept } = set
   start = weighted_search.best_flat_line(counts)

@@ -8,7 +8,7 @@ pub data Fit {
   mapping: Sigmoid,
   // The mapping's mean log-loss against the softened targets, in nats.
   loss: F64,
-  // The number of Newton steps that were accepted.
+  // The number of steps that were taken. A weighted fit leaves out its uncounted ones.
   steps: Size,
   // The loss at the start, and after each step. Rounding to a number of places isn't a step.
   losses: List<F64>,

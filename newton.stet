@@ -7,23 +7,25 @@ import ./sigmoid { Line }
 // A step has to gain at least this share of what the gradient promised (Armijo's condition).
 pub const sufficient_share = 1e-4
 
-// When no step lowers the loss any more, the line has to be this close to the minimum. It's a tenth
-// of a standard error, which is far less than another sample of the same size would move it.
+// A fit's line has to be this close to the minimum. It's a tenth of a standard error, which is far
+// less than another sample of the same size would move it.
 const tolerance = 0.1
 const max_decrement = tolerance * tolerance
 
 // What being that far from the minimum adds to the summed loss.
 pub const max_loss_added = max_decrement / 2.0
 
+// A line, with its mean loss.
 pub data Point { line: Line, loss: F64 }
 
+// Why a search gave up.
 pub type Unfinished = out_of_steps | out_of_precision
 
 // A full Newton step, in a frame. Its decrement is what the gradient promises that the summed loss
 // will fall by, and also estimates the squared distance to the minimum, in standard errors.
 pub data Step { frame: Frame, change: Line, decrement: F64 }
 
-// Judges a line from which no step lowers the loss.
+// Judges a line by the Newton step that starts from it.
 pub fn is_close_enough(step: Step) -> Bool {
   claim result == (step.decrement <= 0.1 * 0.1)
 

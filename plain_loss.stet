@@ -13,7 +13,7 @@ fn target_for(example: Example, targets: Targets) -> F64 {
 }
 
 pub fn mean_loss(examples: [Example], targets: Targets, line: Line) -> F64 {
-  // The last steps of a fit gain less than a plain sum would lose to rounding.
+  // The last steps of a fit gain less than a running sum would lose to rounding.
   var total = math.ExactSum.new()
   for example in examples {
     total.add(log_loss(line.at(example.score), target_for(example, targets)))

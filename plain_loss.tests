@@ -47,7 +47,7 @@ test "huge log-odds give a finite loss and finite derivatives" {
   expect found.hessian == Hessian { slope: 0.0, mixed: 0.0, intercept: 0.0 }
 }
 
-// A plain sum would be off by thousands of epsilons here, and would hide the last steps of a fit.
+// A running sum would be off by thousands of epsilons here, and would hide the last steps of a fit.
 test "the mean loss doesn't drift as the set grows" {
   targets = plain_set.check(sample).targets()
   line = Line { slope: 0.7, intercept: -0.3 }

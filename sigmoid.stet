@@ -17,8 +17,8 @@ pub fn Line.at(self, score: F64) -> F64 {
   origin = @even_odds()
   at_origin = @slope.mul_add(origin, @intercept)
 
-  // This is always finite, but the prover can't see why. Falling back on the plain formula, and not
-  // on a panic, keeps it proved that every score has a probability.
+  // This is always finite, but the prover can't see why. Falling back on the direct formula, and
+  // not on a panic, keeps it proved that every score has a probability.
   if not at_origin.is_finite() { return @slope * score + @intercept }
   rise(@slope, origin, score) + at_origin
 }

@@ -8,8 +8,8 @@ import ./sigmoid { Line }
 import ./targets { Targets }
 import ./weighted_set { WeightedExample }
 
-// An example's loss is worked out for the label that it doesn't have, whose target is tiny. As an
-// F64, a target that's within 1e-12 of 1 would hold only four digits of that gap.
+// An example's loss is worked out for the label that it doesn't have, whose target is the small
+// one. As an F64, a target that's within 1e-12 of 1 would hold only four digits of that gap.
 data OtherLabel { sign: F64, target: F64 }
 
 fn other_label(example: WeightedExample, targets: Targets) -> OtherLabel {

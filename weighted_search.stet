@@ -11,10 +11,11 @@ import ./newton {
 import ./sigmoid { Line }
 import ./targets { ClassCounts, Targets }
 import ./weighted_loss { FramedLine, derivatives, gain, mean_loss, rate_of_gain }
-import ./weighted_step_log { StepLog, max_uncounted }
 import ./weighted_set { WeightedExample }
+import ./weighted_step_log { StepLog, max_uncounted }
 
-// A smaller gain in the summed loss is worth under 1e-8 standard errors, and may be only rounding.
+// A smaller gain in the summed loss is worth about 1e-8 standard errors at most, and may be
+// rounding.
 const min_gain = 1e-16
 
 // No part of a step can gain more than its decrement. Near the minimum, the whole step gains half.
@@ -24,7 +25,7 @@ const good_share = 0.1
 // condition).
 const level_share = 0.1
 
-// This is enough to bisect a step down to the last digit of an F64.
+// This is about enough to bisect a step down to the last digit of an F64.
 const max_tries = 64
 
 // Returns the starting point, followed by the point after each counted step.
@@ -135,7 +136,7 @@ fn next_change(examples: [WeightedExample], targets: Targets, here: FramedLine) 
 }
 
 // Searches for a part of the step that's good enough. Failing that, it settles for the last one
-// that gained its share, and returns none if no part did.
+// that met Armijo's condition, and returns none if no part did.
 fn part_to_take(
   examples: [WeightedExample],
   targets: Targets,
@@ -169,8 +170,8 @@ fn Bracket.next_fraction(self) -> F64 {
 
 type Trial =
   | good_enough       // It gains a good share of the decrement, or ends where the loss levels out.
-  | falls_short       // It gains its share, but the loss is still falling steeply.
-  | overshoots        // It gains its share, but the loss is rising steeply again.
+  | falls_short       // It gains a little, but the loss is still falling steeply.
+  | overshoots        // It gains a little, but the loss is rising steeply again.
   | gains_too_little  // It went so far that it misses Armijo's condition.
 
 // Merely gaining isn't good enough. Such a step could jump a narrow valley, whose curvature can't

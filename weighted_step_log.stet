@@ -36,11 +36,10 @@ pub fn StepLog.add(edit self, reached: Point?) fails Unfinished {
 
 fn is_counted(from: F64, to: F64) -> Bool { to < from and from - to > from * loss_rounding }
 
-// Puts the point where the search ended last in the path, since uncounted steps may have led on to
-// it. Together they're one more counted step if they lowered the mean loss at all, and otherwise
-// part of the last one. Returns false if the path's losses would then no longer fall. A counted
-// step is never dropped to make room, since a lower limit would already have refused the fit for
-// it.
+// Ends the path at the search's last point, which uncounted steps may have led to. Together they're
+// one more counted step if they lowered the mean loss at all, and otherwise part of the last one.
+// Returns false, and changes nothing, if the path's losses would then no longer fall. No counted
+// step is dropped to make room, since a lower limit would already have refused the fit for it.
 pub fn StepLog.end_at(edit self, end: Point) -> Bool fails Unfinished {
   last = @path.size - 1
   if end.loss < @path[last].loss {
