@@ -110,7 +110,7 @@ fn search(
     invariant steps.max_steps == max_steps and is_descent(examples, targets, steps.path)
     invariant StepLog.add_counted.calls.size == steps.path.size - 1
     invariant StepLog.add_uncounted.calls.size == steps.uncounted
-    decreases max_steps + 1 - steps.path.size + max_uncounted - steps.uncounted
+    decreases steps.max_steps + 1 - steps.path.size + max_uncounted - steps.uncounted
 
     here = centered(examples, scores, here)
     change = next_change(examples, targets, here) else return (steps, line)

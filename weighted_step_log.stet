@@ -16,8 +16,7 @@ pub type StepLog {
   pub readonly path: List<Point>,
   pub readonly uncounted: Size,
   pub readonly max_steps: Size,
-}
-  claim 1 <= @path.size <= @max_steps + 1 and @uncounted <= max_uncounted
+} where 1 <= path.size <= max_steps + 1 and uncounted <= max_uncounted
 
 pub fn StepLog.new(start: Point, max_steps: Size) -> StepLog {
   StepLog { path: [start], uncounted: 0, max_steps }
@@ -26,7 +25,8 @@ pub fn StepLog.new(start: Point, max_steps: Size) -> StepLog {
 pub fn StepLog.last(self) -> Point { @path[@path.size - 1] }
 
 // Records a step. `reached` is none if no finite slope and intercept hold the line that it led to.
-pub fn StepLog.add(edit self, reached: Point?) fails Unfinished {
+// This and the two that it calls are inline, so that the compiler sees why the search's loop ends.
+pub inline fn StepLog.add(edit self, reached: Point?) fails Unfinished {
   if reached is some(point) and is_counted(@last().loss, point.loss) {
     @add_counted(point)
   } else {
@@ -54,12 +54,12 @@ pub fn StepLog.end_at(edit self, end: Point) -> Bool fails Unfinished {
 }
 
 // This and the next are `pub` only so that the search's claims can count their calls.
-pub fn StepLog.add_counted(edit self, point: Point) fails Unfinished {
+pub inline fn StepLog.add_counted(edit self, point: Point) fails Unfinished {
   if @path.size > @max_steps { fail :out_of_steps }
   @path.push(point)
 }
 
-pub fn StepLog.add_uncounted(edit self) fails Unfinished {
+pub inline fn StepLog.add_uncounted(edit self) fails Unfinished {
   if @uncounted == max_uncounted { fail :out_of_steps }
   @uncounted += 1
 }
