@@ -20,14 +20,12 @@ pub fn Frame.to_raw(self, line: Line) -> Line {
 
 pub data ScoreRange { low: F64, high: F64 }
 
-pub fn score_range<T>(examples: [T], score_of: fn(T) -> F64) -> ScoreRange {
-  var low = F64.infinity(), high = -F64.infinity()
-  for example in examples {
-    low = min(low, score_of(example))
-    high = max(high, score_of(example))
-  }
+// A range that holds no scores yet.
+pub const empty_range = ScoreRange { low: F64.infinity(), high: -F64.infinity() }
 
-  ScoreRange { low, high }
+pub fn ScoreRange.include(edit self, score: F64) {
+  @low = min(@low, score)
+  @high = max(@high, score)
 }
 
 // Returns the largest power of two that fits in the range, or 1 if all the scores are equal.

@@ -5,7 +5,9 @@ test "a line in a frame converts to the same line over raw scores" {
 
 test "the range of scores needn't include 0" {
   (low, high) = each((2.0, 3.0), (-3.0, -2.0))
-  expect score_range([high, low], score => score) == ScoreRange { low, high }
+  var scores = empty_range
+  for score in [high, low] { scores.include(score) }
+  expect scores == ScoreRange { low, high }
 }
 
 test "the unit is a finite power of two, even if the spread is 0 or overflows" {

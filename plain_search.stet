@@ -1,6 +1,6 @@
 // Minimizes a plain set's loss by Newton's method, with backtracking. It judges each step by the
 // mean loss, and stops when that can't show a gain.
-import ./frame { Frame, ScoreRange, score_range }
+import ./frame { Frame, ScoreRange, empty_range }
 import ./loss { Derivatives }
 import ./newton {
   Point, Step, Unfinished, downhill_turn, is_close_enough, newton_step, sufficient_share,
@@ -123,7 +123,11 @@ fn tilt(
   if loss < from.loss { Point { line, loss } } else { none }
 }
 
-fn range_of(examples: [Example]) -> ScoreRange { score_range(examples, e => e.score) }
+fn range_of(examples: [Example]) -> ScoreRange {
+  var scores = empty_range
+  for example in examples { scores.include(example.score) }
+  scores
+}
 
 // The curvature comes from the scores near even odds, so that's where the origin goes. From an
 // origin that's far from them, the Hessian would look singular.

@@ -61,7 +61,7 @@ test "a Newton step that overshoots to almost the same loss is cut back" {
 }
 
 test "the frame's origin is the score of even odds, or the end of the range that's nearest to it" {
-  scores = score_range([3.0, 12.0, 2.0, 5.0], score => score)
+  scores = range_of([3.0, 12.0, 2.0, 5.0].map(score => Example { score, is_positive: true }))
   slope = each(2.0, -2.0)
   (even_odds, origin) = each((7.0, 7.0), (-50.0, 2.0), (50.0, 12.0))
   line = Line { slope, intercept: -slope * even_odds }

@@ -4,7 +4,7 @@
 // steps: it would stop at a flat line whenever one light, far example supplies the curvature. So
 // this one differs in three ways. It judges a step by `gain`, it shortens a step by bisection and
 // not by halving, and it only rounds its line to a raw slope and intercept to report it.
-import ./frame { Frame, ScoreRange, score_range }
+import ./frame { Frame, empty_range }
 import ./newton {
   Point, Step, Unfinished, downhill_turn, is_close_enough, newton_step, sufficient_share,
 }
@@ -69,7 +69,7 @@ pub spec fn is_descent(examples: [WeightedExample], targets: Targets, path: [Poi
 
 // Newton's estimate puts the minimum within a tenth of a standard error.
 pub spec fn is_near_minimum(examples: [WeightedExample], targets: Targets, line: Line) -> Bool {
-  here = centered(examples, range_of(examples), FramedLine.of(line))
+  here = centered(examples, FramedLine.of(line))
   newton_step(derivatives(examples, targets, here), here.frame).decrement <= 0.1 * 0.1
 }
 
@@ -78,7 +78,7 @@ pub fn is_best(examples: [WeightedExample], targets: Targets, line: Line) -> Boo
   claim result == (line.is_finite() and is_near_minimum(examples, targets, line))
 
   if not line.is_finite() { return false }
-  here = centered(examples, range_of(examples), FramedLine.of(line))
+  here = centered(examples, FramedLine.of(line))
   is_close_enough(newton_step(derivatives(examples, targets, here), here.frame))
 }
 
@@ -103,7 +103,6 @@ fn search(
         == next_change.calls.size
   }
 
-  scores = range_of(examples)
   var steps = StepLog.new(point_at(examples, targets, start), max_steps)
   var here = FramedLine.of(start), line = start
   loop {
@@ -112,7 +111,7 @@ fn search(
     invariant StepLog.add_uncounted.calls.size == steps.uncounted
     decreases steps.max_steps + 1 - steps.path.size + max_uncounted - steps.uncounted
 
-    here = centered(examples, scores, here)
+    here = centered(examples, here)
     change = next_change(examples, targets, here) else return (steps, line)
     here.line += change
     line = here.to_raw()
@@ -194,13 +193,12 @@ fn try_fraction(
   if rate > 0.0 { :falls_short } else { :overshoots }
 }
 
-fn range_of(examples: [WeightedExample]) -> ScoreRange { score_range(examples, e => e.score) }
-
 // Returns the same line, measured from the example that has the most curvature. From anywhere else,
 // the rounding of one heavy example's curvature could swamp that of all the light ones.
-fn centered(examples: [WeightedExample], scores: ScoreRange, here: FramedLine) -> FramedLine {
-  var origin = 0.0, most = -F64.infinity()
+fn centered(examples: [WeightedExample], here: FramedLine) -> FramedLine {
+  var scores = empty_range, origin = 0.0, most = -F64.infinity()
   for example in examples {
+    scores.include(example.score)
     log_curvature = F64(example.weight).ln() - here.at(example.score).abs()
     if log_curvature > most {
       origin = example.score
