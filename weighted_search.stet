@@ -106,6 +106,7 @@ fn search(
   var steps = StepLog.new(point_at(examples, targets, start), max_steps)
   var here = FramedLine.of(start), line = start
   loop {
+    // Each counted step has lowered the loss, and the log has a record of every step.
     invariant steps.max_steps == max_steps and is_descent(examples, targets, steps.path)
     invariant StepLog.add_counted.calls.size == steps.path.size - 1
     invariant StepLog.add_uncounted.calls.size == steps.uncounted
